@@ -1,0 +1,25 @@
+# Notes
+
+## Open questions about the spec
+- **Should inserting a marker or tightening a gap push the neighbors?** The spec only has moves push
+  them, and a tightened gap has no obvious side to give way. So such an edit is refused if it
+  doesn't fit where the markers stand.
+- **Is the space between a boundary and its nearest marker a gap?** Here it is, so that an outer
+  pane can have limits too. It has none until the user sets some.
+- **Which limits apply when a new marker splits a gap?** Both halves keep the gap's limits, unless
+  the caller gives others. But where a gap at a boundary is split, the half that lies between two
+  markers gets the track's spacing.
+
+## Rules that must always hold
+1. My markers stay in order between the boundaries, and every gap stays within its limits.
+2. A marker that I locked never moves.
+3. A marker goes where I ask, or else to the farthest legal point on the way there.
+4. Each neighbor moves the least distance that makes my request legal.
+5. Dragging away and back within one gesture restores every marker exactly.
+6. The result names exactly the markers that moved, and the lock or boundary that stopped them.
+7. A request that's refused changes nothing.
+
+## Other rules
+- A marker may stand on a boundary, and the two boundaries may be at the same coordinate.
+- Markers may share a coordinate where the gap's minimum is 0. A new one goes after those that are
+  already there.
