@@ -1,0 +1,62 @@
+fn Track.positions(self) -> List<Int> { @markers().map(marker => marker.position) }
+
+const free = Limits {}
+const apart = Limits { min: 10 }
+
+test "a track can't end before it starts" {
+  expect Track.new(1, 0) fails :end_before_start
+  expect Track.new(1, 1).markers().is_empty()
+}
+
+test "markers are kept in order, whatever order they're inserted in" {
+  var track = Track.new(-50, 50)
+  ids = [50, -50, 7].map(position => track.insert(position))
+  expect track.positions() == [-50, 7, 50]
+  expect track.get(ids[2]) == Marker { id: ids[2], position: 7, is_locked: false }
+  expect track.get(boundary_id) is none
+}
+
+test "a marker goes after those that share its position" {
+  var track = Track.new(0, 10)
+  position = each(0, 5, 10)
+  ids = List.filled_by(3, _ => track.insert(position))
+  expect track.markers().map(marker => marker.id) == ids
+}
+
+test "a marker that doesn't fit is refused" {
+  spacing = Limits { min: 10, max: 20 }
+  var track = Track.new(0, 100, spacing)
+  _ = track.insert(50)
+  expect track.insert(each(-1, 101)) fails :outside_track
+  expect track.insert(each(41, 50, 59)) fails :too_narrow(spacing)
+  expect track.insert(each(29, 71)) fails :too_wide(spacing)
+  _ = track.insert(40)
+  _ = track.insert(70)
+  expect track.positions() == [40, 50, 70]
+}
+
+test "a boundary keeps its limits, and a gap between markers starts with the spacing" {
+  first = Limits { min: 1 }
+  last = Limits { min: 2 }
+  var track = Track.new(0, 100, apart)
+  _ = track.insert(50, before: first, after: last)
+  _ = track.insert(1)
+  _ = track.insert(98)
+  expect track.all_limits() == [first, apart, apart, last]
+}
+
+test "both halves of a gap between markers keep its limits" {
+  wide = Limits { min: 30 }
+  var track = Track.new(0, 100, apart)
+  _ = track.insert(0)
+  _ = track.insert(100, before: wide)
+  expect track.insert(20) fails :too_narrow(wide)
+  _ = track.insert(30)
+  expect track.all_limits() == [free, wide, wide, free]
+}
+
+test "a refusal says which limit was in the way" {
+  limits = Limits { min: 3, max: 8 }
+  expect "{Refusal.too_narrow(limits)}" == "a gap would be narrower than its minimum of 3"
+  expect "{Refusal.too_wide(limits)}" == "a gap would be wider than its maximum of 8"
+}
