@@ -12,14 +12,23 @@ pub type Limits = gap_limits.Limits
 pub type Marker = chain.Marker
 pub type MarkerId = chain.MarkerId
 
+// The gap on one side of a marker. It reaches to the next marker, or else to the boundary.
+pub type Gap = before(MarkerId) | after(MarkerId)
+
 // Why a request was refused. A refused request changes nothing.
-pub type Refusal = end_before_start | outside_track | too_narrow(Limits) | too_wide(Limits)
+pub type Refusal =
+  | end_before_start
+  | outside_track
+  | unknown_marker
+  | too_narrow(Limits)
+  | too_wide(Limits)
 
 Refusal is Shown {
   fn text(self) -> Text {
     match self {
       :end_before_start => "the track would end before it starts"
       :outside_track => "the position is outside the track"
+      :unknown_marker => "the marker isn't on the track"
       :too_narrow(limits) => "a gap would be narrower than its minimum of {limits.min}"
       :too_wide(limits) => "a gap would be wider than its maximum of {limits.widest()}"
     }
@@ -103,9 +112,47 @@ export fn Track.insert(
   id
 }
 
+// Returns none if the gap's marker isn't on the track.
+export fn Track.limits(self, gap: Gap) -> Limits? { @gaps[try @gap_index(gap)] }
+
+// Replaces a gap's limits. It moves no markers, so the gap has to be within the new ones already.
+export fn Track.set_limits(edit self, gap: Gap, limits: Limits) fails Refusal {
+  claim if fails { identical(self, old self) } else { @limits(gap) == limits }
+  claim @points == old @points
+
+  index = @gap_index(gap) else fail :unknown_marker
+  check_gap(@points[index].position, @points[index + 1].position, limits)
+  @gaps[index] = limits
+}
+
+// Holds a marker where it is, until it's unlocked.
+export fn Track.lock(edit self, id: MarkerId) fails Refusal { @set_locked(id, true) }
+
+export fn Track.unlock(edit self, id: MarkerId) fails Refusal { @set_locked(id, false) }
+
+fn Track.set_locked(edit self, id: MarkerId, is_locked: Bool) fails Refusal {
+  claim if fails { identical(self, old self) }
+  claim if succeeds {
+    @markers() == (old self).markers().map(marker => {
+      if marker.id == id { Marker { ..marker, is_locked } } else { marker }
+    })
+  }
+
+  index = @index_of(id) else fail :unknown_marker
+  @points[index].is_locked = is_locked
+}
+
 // Where a marker is in `points`.
 fn Track.index_of(self, id: MarkerId) -> Int? {
   1 + try @markers().find_where(marker => marker.id == id)
+}
+
+// Where a gap is in `gaps`.
+fn Track.gap_index(self, gap: Gap) -> Int? {
+  match gap {
+    :before(id) => (try @index_of(id)) - 1
+    :after(id) => @index_of(id)
+  }
 }
 
 fn check_gap(from: Int, to: Int, limits: Limits) fails Refusal {

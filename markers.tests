@@ -60,3 +60,38 @@ test "a refusal says which limit was in the way" {
   expect "{Refusal.too_narrow(limits)}" == "a gap would be narrower than its minimum of 3"
   expect "{Refusal.too_wide(limits)}" == "a gap would be wider than its maximum of 8"
 }
+
+test "a gap can be named from either side" {
+  var track = Track.new(0, 100)
+  left = track.insert(20)
+  right = track.insert(50)
+  track.set_limits(each(Gap.after(left), Gap.before(right)), apart)
+  expect track.limits(:after(left)) == apart and track.limits(:before(right)) == apart
+  expect track.all_limits() == [free, apart, free]
+}
+
+test "limits that a gap doesn't meet are refused" {
+  var track = Track.new(0, 100)
+  id = track.insert(20)
+  expect track.set_limits(:before(id), Limits { min: 21 }) fails :too_narrow(_)
+  expect track.set_limits(:after(id), Limits { max: 79 }) fails :too_wide(_)
+  expect track.all_limits() == [free, free]
+  track.set_limits(:after(id), Limits { min: 80, max: 80 })
+}
+
+test "a gap can be wider than the largest Int" {
+  var track = Track.new(Int.min_value(), Int.max_value())
+  id = track.insert(Int.max_value())
+  track.set_limits(:before(id), Limits { min: Int.max_value() })
+  expect track.set_limits(:before(id), Limits { max: Int.max_value() }) fails :too_wide(_)
+}
+
+test "a marker can be locked and unlocked, but a boundary can't" {
+  var track = Track.new(0, 100)
+  id = track.insert(20)
+  track.lock(id)
+  expect track.get(id)?.is_locked == true
+  track.unlock(id)
+  expect track.get(id)?.is_locked == false
+  expect track.unlock(boundary_id) fails :unknown_marker
+}
