@@ -2,6 +2,8 @@
 // and a list of limits, where gaps[i] applies between points[i] and points[i + 1].
 //
 // The boundaries are kept as locked markers, so that the ends of a chain need no special cases.
+part proofs/chain
+
 import ./limits { Limits }
 
 // Names a marker for as long as it's on its track. Use it only with the track that it came from.
@@ -16,4 +18,152 @@ pub spec fn is_legal(points: [Marker], gaps: [Limits]) -> Bool {
     and points[0].is_locked
     and points[gaps.size].is_locked
     and every i, gap in gaps { gap.allows(points[i + 1].position - points[i].position) }
+}
+
+// Whether `after` is a legal way to place the same markers, with the locked ones left alone.
+pub spec fn is_rearrangement(before: [Marker], after: [Marker], gaps: [Limits]) -> Bool {
+  is_legal(after, gaps) and after.size == before.size and every i, point in before {
+    after[i].id == point.id
+      and after[i].is_locked == point.is_locked
+      and if point.is_locked { after[i].position == point.position }
+  }
+}
+
+// The points after a move. If it fell short, `blocker` is the index of the lock that stopped it.
+pub data Solution { points: List<Marker>, blocker: Int? }
+
+// Moves the point at `index` as near to `target` as it can get, and carries the others along.
+pub fn solve(points: [Marker], gaps: [Limits], index: Int, target: Int) -> Solution {
+  proved require is_legal(points, gaps) and 0 <= index < points.size
+  claim is_rearrangement(points, result.points, gaps)
+  claim if result.blocker is some(blocker) { 0 <= blocker < points.size }
+
+  locks = nearest_locks(points, index)
+  (position, blocker) = find_landing(points, gaps, index, locks, target)
+  var carried = copy points
+  carried[index].position = position
+  carry_right(edit carried, gaps, index, locks.right)
+  carry_left(edit carried, gaps, index, locks.left)
+  Solution { points: carried, blocker }
+}
+
+// The indexes of the nearest locked point on each side of a point. Nothing beyond them can move. If
+// the point is locked itself, both are its own index.
+data Locks { left: Int, right: Int }
+
+fn nearest_locks(points: [Marker], index: Int) -> Locks {
+  proved require 0 <= index < points.size
+    and points[0].is_locked
+    and points[points.size - 1].is_locked
+  claim are_nearest(points, index, result)
+
+  var left = index, right = index
+  while not points[left].is_locked {
+    invariant 0 <= left <= index and every i in left + 1..index + 1 { not points[i].is_locked }
+    decreases left
+
+    left -= 1
+  }
+
+  while not points[right].is_locked {
+    invariant index <= right < points.size and every i in index..right { not points[i].is_locked }
+    decreases points.size - right
+
+    right += 1
+  }
+
+  Locks { left, right }
+}
+
+// Returns the legal position that's nearest to `target`, and the lock to blame if that falls short.
+//
+// The point stops when the gaps up to the lock ahead are all at their narrowest, or those back to
+// the lock behind are all at their widest. If both happen at once, the lock ahead is blamed.
+fn find_landing(
+  points: [Marker],
+  gaps: [Limits],
+  index: Int,
+  locks: Locks,
+  target: Int,
+) -> (Int, Int?) {
+  proved require is_legal(points, gaps) and are_nearest(points, index, locks)
+  claim can_span(gaps, locks.left, index, result.0 - points[locks.left].position)
+  claim can_span(gaps, index, locks.right, points[locks.right].position - result.0)
+  claim if result.1 is some(blocker) { blocker == locks.left or blocker == locks.right }
+
+  Locks { left, right } = locks
+  proof fitting_gaps_span(points, gaps, left, index)
+  proof fitting_gaps_span(points, gaps, index, right)
+  if target >= points[index].position {
+    pushed = points[right].position - narrowest_span(gaps[index..right])
+    pulled = points[left].position + widest_span(gaps[left..index])
+    if pushed < target and pushed <= pulled { return (Int(pushed), right) }
+    if pulled < target { return (Int(pulled), left) }
+  } else {
+    pushed = points[left].position + narrowest_span(gaps[left..index])
+    pulled = points[right].position - widest_span(gaps[index..right])
+    if pushed > target and pushed >= pulled { return (Int(pushed), left) }
+    if pulled > target { return (Int(pulled), right) }
+  }
+
+  (target, none)
+}
+
+fn narrowest_span(gaps: [Limits]) -> i128 {
+  claim 0 <= result <= gaps.size << 64
+
+  gaps.sum(gap => gap.narrowest())
+}
+
+fn widest_span(gaps: [Limits]) -> i128 {
+  claim 0 <= result <= gaps.size << 64
+
+  gaps.sum(gap => gap.widest())
+}
+
+// Mends the gaps between the point at `index`, which has just moved, and the lock on its right.
+// Working outward, each point goes to the nearest place that the one before it allows.
+fn carry_right(edit points: [Marker], gaps: [Limits], index: Int, lock: Int) {
+  proved require points.size == gaps.size + 1 and 0 <= index <= lock < points.size
+  proved require gaps_fit(points, gaps, index + 1, lock)
+  proved require can_span(gaps, index, lock, points[lock].position - points[index].position)
+  claim only_moved(old points, points, index + 1, lock)
+  claim gaps_fit(points, gaps, index, lock)
+
+  for i in index + 1..lock {
+    invariant only_moved(old points, points, index + 1, i)
+    invariant gaps_fit(points, gaps, index, i - 1)
+    invariant if index < lock {
+      can_span(gaps, i - 1, lock, points[lock].position - points[i - 1].position)
+    }
+
+    proof fitting_gaps_span(old points, gaps, i, lock)
+
+    low = points[i - 1].position + gaps[i - 1].narrowest()
+    high = points[i - 1].position + gaps[i - 1].widest()
+    points[i].position = Int(min(max(i128(points[i].position), low), high))
+  }
+}
+
+// The mirror image of `carry_right`.
+fn carry_left(edit points: [Marker], gaps: [Limits], index: Int, lock: Int) {
+  proved require points.size == gaps.size + 1 and 0 <= lock <= index < points.size
+  proved require gaps_fit(points, gaps, lock, index - 1)
+  proved require can_span(gaps, lock, index, points[index].position - points[lock].position)
+  claim only_moved(old points, points, lock + 1, index)
+  claim gaps_fit(points, gaps, lock, index)
+
+  for i in reverse lock + 1..index {
+    invariant only_moved(old points, points, i, index)
+    invariant gaps_fit(points, gaps, i, index)
+    invariant if lock < index {
+      can_span(gaps, lock, i, points[i].position - points[lock].position)
+    }
+
+    proof fitting_gaps_span(old points, gaps, lock, i)
+
+    low = points[i + 1].position - gaps[i].widest()
+    high = points[i + 1].position - gaps[i].narrowest()
+    points[i].position = Int(min(max(i128(points[i].position), low), high))
+  }
 }

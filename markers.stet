@@ -15,6 +15,22 @@ pub type MarkerId = chain.MarkerId
 // The gap on one side of a marker. It reaches to the next marker, or else to the boundary.
 pub type Gap = before(MarkerId) | after(MarkerId)
 
+// A marker's change of position.
+pub data Shift { id: MarkerId, from: Int, to: Int }
+
+// What kept a marker from its target: a locked marker, which may be itself, or a boundary.
+pub type Stop = lock(MarkerId) | start | end
+
+// What a move did.
+pub data Outcome {
+  // Where the marker is now.
+  position: Int,
+  // Every marker whose position changed, in order from the start.
+  moved: List<Shift>,
+  // This is none if the marker reached its target.
+  stopped_by: Stop?,
+}
+
 // Why a request was refused. A refused request changes nothing.
 pub type Refusal =
   | end_before_start
@@ -140,6 +156,53 @@ fn Track.set_locked(edit self, id: MarkerId, is_locked: Bool) fails Refusal {
 
   index = @index_of(id) else fail :unknown_marker
   @points[index].is_locked = is_locked
+}
+
+// Moves a marker as near to `target` as it can legally get, and pushes or pulls the others only as
+// far as it must. Any target will do, even one that's off the track.
+export fn Track.move_to(edit self, id: MarkerId, target: Int) -> Outcome fails Refusal {
+  index = @index_of(id) else fail :unknown_marker
+  solution = chain.solve(@points, @gaps, index, target)
+  outcome = describe(@points, solution, index)
+  @points = take solution.points
+  outcome
+}
+
+// Says what will change if a solution replaces the points in `before`.
+fn describe(before: [Marker], solution: chain.Solution, index: Int) -> Outcome {
+  proved require before.size == solution.points.size and 0 <= index < before.size
+  proved require if solution.blocker is some(blocker) { 0 <= blocker < before.size }
+
+  Outcome {
+    position: solution.points[index].position,
+    moved: shifts(before, solution.points),
+    stopped_by: solution.blocker.map(blocker => stop_at(before, blocker)),
+  }
+}
+
+fn stop_at(points: [Marker], index: Int) -> Stop {
+  proved require 0 <= index < points.size
+
+  if index == 0 {
+    :start
+  } else if index == points.size - 1 {
+    :end
+  } else {
+    :lock(points[index].id)
+  }
+}
+
+fn shifts(before: [Marker], after: [Marker]) -> List<Shift> {
+  proved require before.size == after.size
+
+  var moved = List<Shift>()
+  for i, point in before {
+    if after[i].position != point.position {
+      moved.push(Shift { id: point.id, from: point.position, to: after[i].position })
+    }
+  }
+
+  moved
 }
 
 // Where a marker is in `points`.

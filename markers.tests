@@ -95,3 +95,79 @@ test "a marker can be locked and unlocked, but a boundary can't" {
   expect track.get(id)?.is_locked == false
   expect track.unlock(boundary_id) fails :unknown_marker
 }
+
+// Returns a track from 0 to 100 whose markers have to be 10 to 20 apart, and their ids.
+fn track_with(positions: [Int]) -> (Track, List<MarkerId>) {
+  var track = Track.new(0, 100, Limits { min: 10, max: 20 })
+  ids = positions.map(position => track.insert(position))
+  (track, ids)
+}
+
+test "a marker moves alone while its gaps have slack" {
+  var (track, ids) = track_with([30, 45, 60])
+  target = each(40, 50)
+  expect track.move_to(ids[1], target) == Outcome {
+    position: target,
+    moved: [Shift { id: ids[1], from: 45, to: target }],
+    stopped_by: none,
+  }
+}
+
+test "a marker pushes those ahead and pulls those behind, only as far as it must" {
+  var (track, ids) = track_with([15, 30, 45, 60, 75])
+  expect track.move_to(ids[2], 53).moved.map(shift => shift.id) == ids[1..4]
+  expect track.positions() == [15, 33, 53, 63, 75]
+  _ = track.move_to(ids[2], 30)
+  expect track.positions() == [10, 20, 30, 50, 70]
+}
+
+test "a boundary stops the markers that are pushed into it" {
+  var (track, ids) = track_with([30, 45, 60])
+  expect track.move_to(ids[0], 80).stopped_by is none
+  expect track.move_to(ids[0], 81) == Outcome { position: 80, moved: [], stopped_by: :end }
+  expect track.move_to(ids[2], -5).stopped_by == :start
+  expect track.positions() == [0, 10, 20]
+}
+
+test "a boundary holds back the markers that are pulled from it" {
+  var (track, ids) = track_with([30, 45])
+  track.set_limits(:before(ids[0]), Limits { max: 35 })
+  expect track.move_to(ids[1], 90).stopped_by == :start
+  expect track.positions() == [35, 55]
+}
+
+test "a lock stops a push and a pull" {
+  var (track, ids) = track_with([30, 45, 60])
+  track.lock(ids[2])
+  expect track.move_to(ids[0], 99).stopped_by == :lock(ids[2])
+  expect track.positions() == [40, 50, 60]
+  expect track.move_to(ids[0], 0).stopped_by == :lock(ids[2])
+  expect track.positions() == [20, 40, 60]
+}
+
+test "a locked marker is stopped by its own lock" {
+  var (track, ids) = track_with([30, 45])
+  track.lock(ids[0])
+  expect track.move_to(ids[0], each(29, 31))
+    == Outcome { position: 30, moved: [], stopped_by: :lock(ids[0]) }
+  expect track.move_to(ids[0], 30).stopped_by is none
+}
+
+test "when two locks stop a marker at once, the one ahead is named" {
+  var (track, ids) = track_with([30, 45, 60])
+  track.lock(ids[0])
+  track.lock(ids[2])
+  expect track.move_to(ids[1], 99).stopped_by == :lock(ids[2])
+  expect track.move_to(ids[1], 0).stopped_by == :lock(ids[0])
+}
+
+test "markers can cross the whole range of an Int" {
+  low = Int.min_value()
+  high = Int.max_value()
+  var track = Track.new(low, high, Limits { min: high })
+  ids = [low, -1].map(position => track.insert(position))
+  expect track.move_to(ids[0], high).stopped_by == :end
+  expect track.positions() == [0, high]
+  expect track.move_to(ids[1], low).stopped_by == :start
+  expect track.positions() == [low, -1]
+}
