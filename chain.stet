@@ -29,14 +29,80 @@ pub spec fn is_rearrangement(before: [Marker], after: [Marker], gaps: [Limits]) 
   }
 }
 
+// Whether `after` is what should come of asking the point at `index` to go to `target`.
+pub spec fn is_best_move(
+  before: [Marker],
+  after: [Marker],
+  gaps: [Limits],
+  index: Int,
+  target: Int,
+) -> Bool {
+  is_rearrangement(before, after, gaps)
+    and goes_farthest(before, after, gaps, index, target)
+    and moves_least(before, after, gaps, index)
+}
+
+// Whether no legal move would have got the point at `index` any nearer to `target`.
+spec fn goes_farthest(
+  before: [Marker],
+  after: [Marker],
+  gaps: [Limits],
+  index: Int,
+  target: Int,
+) -> Bool {
+  every other: List<Marker> {
+    if is_rearrangement(before, other, gaps) {
+      is_between(other[index].position, after[index].position, target)
+    }
+  }
+}
+
+// Whether every legal way to get the point at `index` to where it is would have moved each of the
+// others at least as far, in the same direction.
+spec fn moves_least(before: [Marker], after: [Marker], gaps: [Limits], index: Int) -> Bool {
+  every other: List<Marker> {
+    if is_legal(other, gaps) and other[index].position == after[index].position {
+      every i, point in before {
+        is_between(point.position, after[i].position, other[i].position)
+      }
+    }
+  }
+}
+
+// Whether `blocker` is a lock that would keep the point at `index` from getting any nearer to
+// `target` even if every other lock were gone, and there's no other lock between the two.
+pub spec fn is_blocked_by(
+  points: [Marker],
+  gaps: [Limits],
+  index: Int,
+  target: Int,
+  blocker: Int,
+) -> Bool {
+  0 <= blocker < points.size
+    and points[blocker].is_locked
+    and (every i in min(index, blocker)..=max(index, blocker) {
+      i == blocker or not points[i].is_locked
+    })
+    and every other: List<Marker> {
+      if is_legal(other, gaps) and other[blocker].position == points[blocker].position {
+        is_between(other[index].position, points[index].position, target)
+      }
+    }
+}
+
+spec fn is_between(a: Int, middle: Int, b: Int) -> Bool { a <= middle <= b or a >= middle >= b }
+
 // The points after a move. If it fell short, `blocker` is the index of the lock that stopped it.
 pub data Solution { points: List<Marker>, blocker: Int? }
 
 // Moves the point at `index` as near to `target` as it can get, and carries the others along.
 pub fn solve(points: [Marker], gaps: [Limits], index: Int, target: Int) -> Solution {
   proved require is_legal(points, gaps) and 0 <= index < points.size
-  claim is_rearrangement(points, result.points, gaps)
-  claim if result.blocker is some(blocker) { 0 <= blocker < points.size }
+  claim is_best_move(points, result.points, gaps, index, target)
+  claim (result.blocker is none) == (result.points[index].position == target)
+  claim if result.blocker is some(blocker) {
+    is_blocked_by(result.points, gaps, index, target, blocker)
+  }
 
   locks = nearest_locks(points, index)
   (position, blocker) = find_landing(points, gaps, index, locks, target)
@@ -44,6 +110,8 @@ pub fn solve(points: [Marker], gaps: [Limits], index: Int, target: Int) -> Solut
   carried[index].position = position
   carry_right(edit carried, gaps, index, locks.right)
   carry_left(edit carried, gaps, index, locks.left)
+  proof forced_moves_are_least(points, carried, gaps, index)
+  proof if blocker is some(lock) { taut_gaps_block(carried, gaps, index, target, lock) }
   Solution { points: carried, blocker }
 }
 
@@ -89,7 +157,11 @@ fn find_landing(
   proved require is_legal(points, gaps) and are_nearest(points, index, locks)
   claim can_span(gaps, locks.left, index, result.0 - points[locks.left].position)
   claim can_span(gaps, index, locks.right, points[locks.right].position - result.0)
-  claim if result.1 is some(blocker) { blocker == locks.left or blocker == locks.right }
+  claim (result.1 is none) == (result.0 == target)
+  claim if result.1 is some(blocker) {
+    (blocker == locks.left or blocker == locks.right)
+      and is_taut(gaps, index, result.0, target, blocker, points[blocker].position)
+  }
 
   Locks { left, right } = locks
   proof fitting_gaps_span(points, gaps, left, index)
@@ -129,10 +201,12 @@ fn carry_right(edit points: [Marker], gaps: [Limits], index: Int, lock: Int) {
   proved require can_span(gaps, index, lock, points[lock].position - points[index].position)
   claim only_moved(old points, points, index + 1, lock)
   claim gaps_fit(points, gaps, index, lock)
+  claim every i in index + 1..lock { is_forced_from_left(old points, points, gaps, i) }
 
   for i in index + 1..lock {
     invariant only_moved(old points, points, index + 1, i)
     invariant gaps_fit(points, gaps, index, i - 1)
+    invariant every j in index + 1..i { is_forced_from_left(old points, points, gaps, j) }
     invariant if index < lock {
       can_span(gaps, i - 1, lock, points[lock].position - points[i - 1].position)
     }
@@ -152,10 +226,12 @@ fn carry_left(edit points: [Marker], gaps: [Limits], index: Int, lock: Int) {
   proved require can_span(gaps, lock, index, points[index].position - points[lock].position)
   claim only_moved(old points, points, lock + 1, index)
   claim gaps_fit(points, gaps, lock, index)
+  claim every i in lock + 1..index { is_forced_from_right(old points, points, gaps, i) }
 
   for i in reverse lock + 1..index {
     invariant only_moved(old points, points, i, index)
     invariant gaps_fit(points, gaps, i, index)
+    invariant every j in i..index { is_forced_from_right(old points, points, gaps, j) }
     invariant if lock < index {
       can_span(gaps, lock, i, points[i].position - points[lock].position)
     }

@@ -161,6 +161,14 @@ fn Track.set_locked(edit self, id: MarkerId, is_locked: Bool) fails Refusal {
 // Moves a marker as near to `target` as it can legally get, and pushes or pulls the others only as
 // far as it must. Any target will do, even one that's off the track.
 export fn Track.move_to(edit self, id: MarkerId, target: Int) -> Outcome fails Refusal {
+  claim fails == ((old self).get(id) is none)
+  claim if fails { identical(self, old self) }
+  claim @gaps == old @gaps
+  claim if succeeds and (old self).index_of(id) is some(index) {
+    chain.is_best_move(old @points, @points, @gaps, index, target)
+      and result.reports(old @points, @points, @gaps, index, target)
+  }
+
   index = @index_of(id) else fail :unknown_marker
   solution = chain.solve(@points, @gaps, index, target)
   outcome = describe(@points, solution, index)
@@ -194,9 +202,12 @@ fn stop_at(points: [Marker], index: Int) -> Stop {
 
 fn shifts(before: [Marker], after: [Marker]) -> List<Shift> {
   proved require before.size == after.size
+  claim result == changes(before, after)
 
   var moved = List<Shift>()
   for i, point in before {
+    invariant moved == changes(before[..i], after)
+
     if after[i].position != point.position {
       moved.push(Shift { id: point.id, from: point.position, to: after[i].position })
     }
@@ -207,6 +218,9 @@ fn shifts(before: [Marker], after: [Marker]) -> List<Shift> {
 
 // Where a marker is in `points`.
 fn Track.index_of(self, id: MarkerId) -> Int? {
+  claim (result is none) == @markers().all(marker => marker.id != id)
+  claim if result is some(index) { 0 < index < @gaps.size and @points[index].id == id }
+
   1 + try @markers().find_where(marker => marker.id == id)
 }
 
@@ -224,4 +238,41 @@ fn check_gap(from: Int, to: Int, limits: Limits) fails Refusal {
   width = i128(to) - from
   if width < limits.narrowest() { fail :too_narrow(limits) }
   if width > limits.widest() { fail :too_wide(limits) }
+}
+
+// The claims above are written in terms of these definitions, which are never compiled.
+
+// Whether an outcome tells the truth about sending the marker at `index` toward `target`.
+spec fn Outcome.reports(
+  self,
+  before: [Marker],
+  after: [Marker],
+  gaps: [Limits],
+  index: Int,
+  target: Int,
+) -> Bool {
+  @position == after[index].position
+    and @moved == changes(before, after)
+    and (@stopped_by is none) == (@position == target)
+    and if @stopped_by is some(stop) {
+      any blocker in 0..after.size {
+        stop.names(after, blocker) and chain.is_blocked_by(after, gaps, index, target, blocker)
+      }
+    }
+}
+
+spec fn Stop.names(self, points: [Marker], index: Int) -> Bool {
+  match self {
+    :start => index == 0
+    :end => index == points.size - 1
+    :lock(id) => 0 < index < points.size - 1 and points[index].id == id
+  }
+}
+
+// One shift for each marker whose position differs, in order.
+spec fn changes(before: [Marker], after: [Marker]) -> [Shift] {
+  if before.is_empty() or after.size < before.size { return [] }
+  last = before.size - 1
+  shift = Shift { id: before[last].id, from: before[last].position, to: after[last].position }
+  changes(before[..last], after) + if shift.from == shift.to { [] } else { [shift] }
 }
