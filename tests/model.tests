@@ -1,0 +1,203 @@
+// Compares a short track with a model that works out each move by trying every layout.
+import markers { Gap, Limits, Marker, MarkerId, Outcome, Shift, Stop, Track }
+
+const start = -3
+const end = 5
+
+type Position = Int where start - 1 <= it <= end + 1
+type Width = Int where 0 <= it <= 3
+type SmallLimits { min: Width, slack: Width? }
+
+// A u8 picks one of the markers.
+type Step =
+  | insert(Position, SmallLimits?, SmallLimits?)
+  | limit_before(u8, SmallLimits)
+  | limit_after(u8, SmallLimits)
+  | lock(u8)
+  | unlock(u8)
+  | move_to(u8, Position)
+
+type Model { spacing: Limits, markers: List<Marker> = [], gaps: List<Limits> = [Limits {}] }
+
+fn SmallLimits.limits(self) -> Limits {
+  Limits { min: @min, max: @slack.map(slack => @min + slack) }
+}
+
+fn fits(limits: Limits, width: Int) -> Bool { limits.min <= width <= (limits.max else width) }
+
+fn width_of(layout: [Int], gap: Int) -> Int {
+  (if gap == layout.size { end } else { layout[gap] })
+    - (if gap == 0 { start } else { layout[gap - 1] })
+}
+
+fn Model.layout(self) -> List<Int> { @markers.map(marker => marker.position) }
+
+fn Model.is_legal(self) -> Bool {
+  layout = @layout()
+  List.filled_by(@gaps.size, i => fits(@gaps[i], width_of(layout, i))).all(is_fine => is_fine)
+}
+
+// Every legal layout that leaves the locked markers where they are.
+fn Model.layouts(self) -> List<List<Int>> {
+  var layouts: List<List<Int>> = [[]]
+  for i, marker in @markers {
+    var longer = List<List<Int>>()
+    for layout in layouts {
+      for position in start..=end {
+        if marker.is_locked and position != marker.position { continue }
+        if fits(@gaps[i], position - (layout.last() else start)) {
+          longer.push(layout + [position])
+        }
+      }
+    }
+
+    layouts = longer
+  }
+
+  layouts.filter(layout => fits(@gaps[@markers.size], width_of(layout, @markers.size)))
+}
+
+// The layout that gets a marker nearest to its target, with the least movement in all.
+fn Model.best_layout(self, index: Int, target: Int) -> List<Int> {
+  @layouts().min_by(layout => {
+    travel = List.filled_by(layout.size, i => (layout[i] - @markers[i].position).abs())
+    ((layout[index] - target).abs(), travel.sum())
+  }) else panic("the layout that it has is legal")
+}
+
+// Follows the gaps that have no slack left, first ahead of the marker and then behind it.
+fn Model.stopper(self, index: Int, target: Int) -> Stop? {
+  layout = @layout()
+  ahead = (target - layout[index]).sign()
+  if ahead == 0 { return none }
+  for side in [ahead, -ahead] {
+    var at = index
+    loop {
+      if at < 0 { return :start }
+      if at == layout.size { return :end }
+      if @markers[at].is_locked { return :lock(@markers[at].id) }
+      gap = max(at, at + side)
+      limit = if side == ahead { some(@gaps[gap].min) } else { @gaps[gap].max }
+      if limit != width_of(layout, gap) { break }
+      at += side
+    }
+  }
+
+  panic("a marker that falls short is stopped by something")
+}
+
+fn Model.place(edit self, layout: [Int]) -> List<Shift> {
+  var moved = List<Shift>()
+  for i, to in layout {
+    from = replace(edit @markers[i].position, to)
+    if from != to { moved.push(Shift { id: @markers[i].id, from, to }) }
+  }
+
+  moved
+}
+
+fn Model.settle(edit self, layout: [Int], index: Int, target: Int) -> Outcome {
+  moved = @place(layout)
+  Outcome { position: layout[index], moved, stopped_by: @stopper(index, target) }
+}
+
+// Each edit is made to a copy of the model. The track has to accept it exactly if that's legal.
+type Pair { track: Track, model: Model, issued: Set<MarkerId> = Set() }
+
+fn Pair.insert(edit self, position: Int, before: Limits?, after: Limits?) {
+  id = some(@track.insert(position, before, after)) catch _ { none }
+  var edited = copy @model
+  at = edited.markers.count(marker => marker.position <= position)
+  split = edited.gaps[at]
+  is_inner = 0 < at < edited.markers.size
+  edited.gaps[at] = before else if is_inner or at == 0 { split } else { edited.spacing }
+  edited.gaps.insert(
+    at + 1,
+    after else if is_inner or at == edited.markers.size { split } else { edited.spacing },
+  )
+  edited.markers.insert(at, Marker { id: id else MarkerId(0), position, is_locked: false })
+  @agree(id is not none, edited)
+  if id is some(new) {
+    expect not @issued.has(new)
+    @issued.add(new)
+  }
+}
+
+fn Pair.set_limits(edit self, gap: Gap, at: Int, limits: Limits) {
+  var was_accepted = true, edited = copy @model
+  @track.set_limits(gap, limits) catch _ { was_accepted = false }
+  edited.gaps[at] = limits
+  @agree(was_accepted, edited)
+}
+
+fn Pair.agree(edit self, was_accepted: Bool, take edited: Model) {
+  expect was_accepted == edited.is_legal()
+  if was_accepted { @model = edited }
+}
+
+fn Pair.pick(self, pick: u8) -> (Int, MarkerId)? {
+  if @model.markers.is_empty() { return none }
+  index = Int(pick) % @model.markers.size
+  (index, @model.markers[index].id)
+}
+
+fn Pair.apply(edit self, step: Step) {
+  match step {
+    // More markers would leave the model too many layouts to try.
+    :insert(position, before, after) => if @model.markers.size < 5 {
+      @insert(position, before.map(small => small.limits()), after.map(small => small.limits()))
+    }
+    :limit_before(pick, small) => if @pick(pick) is some((index, id)) {
+      @set_limits(:before(id), index, small.limits())
+    }
+    :limit_after(pick, small) => if @pick(pick) is some((index, id)) {
+      @set_limits(:after(id), index + 1, small.limits())
+    }
+    :lock(pick) => if @pick(pick) is some((index, id)) {
+      @track.lock(id)
+      @model.markers[index].is_locked = true
+    }
+    :unlock(pick) => if @pick(pick) is some((index, id)) {
+      @track.unlock(id)
+      @model.markers[index].is_locked = false
+    }
+    :move_to(pick, target) => if @pick(pick) is some((index, id)) {
+      expect @track.move_to(id, target)
+        == @model.settle(@model.best_layout(index, target), index, target)
+    }
+  }
+
+  expect @track.markers() == @model.markers and @track.all_limits() == @model.gaps
+}
+
+test "a track agrees with the model" (
+  spacing: SmallLimits,
+  first: [Position; 4],
+  steps: List<Step>,
+) {
+  var pair = Pair {
+    track: Track.new(start, end, spacing.limits()),
+    model: Model { spacing: spacing.limits() },
+  }
+
+  for position in first { pair.apply(:insert(position, none, none)) }
+  for step in steps { pair.apply(step) }
+}
+
+test "every move of three markers agrees with the model, whatever their limits and locks" {
+  // Each gap starts 2 wide. These let it do anything, only shrink, only grow, or a little of each.
+  choices = [Limits {}, Limits { max: 2 }, Limits { min: 2 }, Limits { min: 1, max: 3 }]
+  var pair = Pair { track: Track.new(start, end), model: Model { spacing: Limits {} } }
+  for position in [-1, 1, 3] { pair.insert(position, each(choices), none) }
+  pair.set_limits(:after(pair.model.markers[2].id), 3, each(choices))
+  for pick in u8(0)..3 {
+    if each(false, true) { pair.apply(:lock(pick)) }
+  }
+
+  for pick in u8(0)..3 {
+    for target in start - 1..=end + 1 {
+      var trial = copy pair
+      trial.apply(:move_to(pick, target))
+    }
+  }
+}
