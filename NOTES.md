@@ -23,3 +23,7 @@
 - A marker may stand on a boundary, and the two boundaries may be at the same coordinate.
 - Markers may share a coordinate where the gap's minimum is 0. A new one goes after those that are
   already there.
+- A marker that's moved or dragged while it's locked isn't refused. It stays put, and is named as
+  the lock that stopped it.
+- If the lock or boundary ahead and the one behind stop a marker at the same point, the one ahead is
+  named. A marker that lands exactly on its target wasn't stopped, even if it could go no farther.

@@ -38,6 +38,8 @@ pub type Refusal =
   | unknown_marker
   | too_narrow(Limits)
   | too_wide(Limits)
+  | drag_in_progress
+  | no_drag
 
 Refusal is Shown {
   fn text(self) -> Text {
@@ -47,6 +49,8 @@ Refusal is Shown {
       :unknown_marker => "the marker isn't on the track"
       :too_narrow(limits) => "a gap would be narrower than its minimum of {limits.min}"
       :too_wide(limits) => "a gap would be wider than its maximum of {limits.widest()}"
+      :drag_in_progress => "a marker is being dragged"
+      :no_drag => "no marker is being dragged"
     }
   }
 }
@@ -54,9 +58,23 @@ Refusal is Shown {
 // No marker has this id, since theirs start at 1.
 const boundary_id = MarkerId(0)
 
+// A gesture that's under way: which point is held, and where every point was when it began.
+type Drag { index: Int, origin: List<Marker> }
+
 // A line with two boundaries, and the markers between them.
-pub type Track { points: List<Marker>, gaps: List<Limits>, spacing: Limits, last_id: Size }
+pub type Track {
+  points: List<Marker>,
+  gaps: List<Limits>,
+  spacing: Limits,
+  last_id: Size,
+  drag: Drag? = none,
+}
   claim chain.is_legal(@points, @gaps)
+  claim if @drag is some(drag) {
+    0 < drag.index < @gaps.size
+      and chain.is_legal(drag.origin, @gaps)
+      and chain.is_rearrangement(drag.origin, @points, @gaps)
+  }
 
   // No two markers share an id.
   claim every point in @points { Int(point.id) <= @last_id }
@@ -111,6 +129,7 @@ export fn Track.insert(
     }
   }
 
+  @refuse_during_drag()
   if not @start() <= position <= @end() { fail :outside_track }
   split = @markers().partition_point(marker => marker.position <= position)
   is_first = split == 0
@@ -136,6 +155,7 @@ export fn Track.set_limits(edit self, gap: Gap, limits: Limits) fails Refusal {
   claim if fails { identical(self, old self) } else { @limits(gap) == limits }
   claim @points == old @points
 
+  @refuse_during_drag()
   index = @gap_index(gap) else fail :unknown_marker
   check_gap(@points[index].position, @points[index + 1].position, limits)
   @gaps[index] = limits
@@ -154,6 +174,7 @@ fn Track.set_locked(edit self, id: MarkerId, is_locked: Bool) fails Refusal {
     })
   }
 
+  @refuse_during_drag()
   index = @index_of(id) else fail :unknown_marker
   @points[index].is_locked = is_locked
 }
@@ -161,7 +182,7 @@ fn Track.set_locked(edit self, id: MarkerId, is_locked: Bool) fails Refusal {
 // Moves a marker as near to `target` as it can legally get, and pushes or pulls the others only as
 // far as it must. Any target will do, even one that's off the track.
 export fn Track.move_to(edit self, id: MarkerId, target: Int) -> Outcome fails Refusal {
-  claim fails == ((old self).get(id) is none)
+  claim fails == ((old self).get(id) is none or old @drag is not none)
   claim if fails { identical(self, old self) }
   claim @gaps == old @gaps
   claim if succeeds and (old self).index_of(id) is some(index) {
@@ -169,11 +190,79 @@ export fn Track.move_to(edit self, id: MarkerId, target: Int) -> Outcome fails R
       and result.reports(old @points, @points, @gaps, index, target)
   }
 
+  @refuse_during_drag()
   index = @index_of(id) else fail :unknown_marker
   solution = chain.solve(@points, @gaps, index, target)
   outcome = describe(@points, solution, index)
   @points = take solution.points
   outcome
+}
+
+// Begins a gesture. Until `end_drag` or `cancel_drag`, only `drag_to` can change the track.
+export fn Track.begin_drag(edit self, id: MarkerId) fails Refusal {
+  claim fails == ((old self).get(id) is none or old @drag is not none)
+  claim if fails { identical(self, old self) }
+  claim if succeeds {
+    @dragged() == id and @drag is some(drag) and drag.origin == @points
+  }
+
+  claim @points == old @points and @gaps == old @gaps
+
+  @refuse_during_drag()
+  index = @index_of(id) else fail :unknown_marker
+  @drag = Drag { index, origin: @points }
+}
+
+// The marker that's being dragged, if there is one.
+export fn Track.dragged(self) -> MarkerId? { @points[try @drag?.index].id }
+
+// Like `move_to`, but worked out from where the markers were when the gesture began, so that those
+// that were carried along go back as the pointer does. `moved` is what changed in this call.
+export fn Track.drag_to(edit self, target: Int) -> Outcome fails Refusal {
+  claim fails == (old @drag is none)
+  claim if fails { identical(self, old self) }
+  claim @gaps == old @gaps and @drag == old @drag
+  claim if succeeds and @drag is some(drag) {
+    chain.is_best_move(drag.origin, @points, @gaps, drag.index, target)
+      and result.reports(old @points, @points, @gaps, drag.index, target)
+  }
+
+  drag = @drag else fail :no_drag
+  solution = chain.solve(drag.origin, @gaps, drag.index, target)
+  outcome = describe(@points, solution, drag.index)
+  @points = take solution.points
+  outcome
+}
+
+// Ends the gesture and leaves the markers where they are. Returns what the whole gesture moved.
+export fn Track.end_drag(edit self) -> List<Shift> fails Refusal {
+  claim fails == (old @drag is none)
+  claim identical(self, Track { ..old self, drag: none })
+  claim if succeeds and old @drag is some(drag) { result == changes(drag.origin, @points) }
+
+  drag = @drag.take() else fail :no_drag
+  shifts(drag.origin, @points)
+}
+
+// Ends the gesture and puts every marker back where it began. Returns the ones that went back.
+export fn Track.cancel_drag(edit self) -> List<Shift> fails Refusal {
+  claim fails == (old @drag is none)
+  claim if fails { identical(self, old self) }
+  claim @gaps == old @gaps and @drag is none
+  claim if succeeds and old @drag is some(drag) {
+    @points == drag.origin and result == changes(old @points, @points)
+  }
+
+  drag = @drag.take() else fail :no_drag
+  moved = shifts(@points, drag.origin)
+  @points = take drag.origin
+  moved
+}
+
+// A gesture has to be able to go back to where it began, which a new marker, limit or lock could
+// make illegal.
+fn Track.refuse_during_drag(self) fails Refusal {
+  if @drag is not none { fail :drag_in_progress }
 }
 
 // Says what will change if a solution replaces the points in `before`.

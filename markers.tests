@@ -171,3 +171,49 @@ test "markers can cross the whole range of an Int" {
   expect track.move_to(ids[1], low).stopped_by == :start
   expect track.positions() == [low, -1]
 }
+
+test "neighbors go back as a drag does, but stay put between separate moves" {
+  var (track, ids) = track_with([30, 45, 60])
+  track.begin_drag(ids[0])
+  expect track.drag_to(99).stopped_by == :end
+  _ = track.drag_to(38)
+  expect track.positions() == [38, 48, 60]
+  expect track.drag_to(30).moved
+    == [Shift { id: ids[0], from: 38, to: 30 }, Shift { id: ids[1], from: 48, to: 45 }]
+  expect track.end_drag().is_empty()
+
+  for target in [99, 30] { _ = track.move_to(ids[0], target) }
+  expect track.positions() == [30, 50, 70]
+}
+
+test "ending a drag keeps its moves, and canceling undoes them" {
+  var (track, ids) = track_with([30, 45])
+  track.begin_drag(ids[1])
+  for target in [90, 48] { _ = track.drag_to(target) }
+  expect track.end_drag() == [Shift { id: ids[1], from: 45, to: 48 }]
+
+  track.begin_drag(ids[1])
+  _ = track.drag_to(0)
+  expect track.cancel_drag().map(shift => shift.to) == [30, 48]
+  expect track.positions() == [30, 48] and track.dragged() is none
+}
+
+test "nothing else can change the track during a drag" {
+  var (track, ids) = track_with([30, 45])
+  track.begin_drag(ids[0])
+  before = copy track
+  expect track.insert(60) fails :drag_in_progress
+  expect track.set_limits(:after(ids[0]), free) fails :drag_in_progress
+  expect track.lock(ids[1]) fails :drag_in_progress
+  expect track.unlock(ids[1]) fails :drag_in_progress
+  expect track.move_to(ids[1], 50) fails :drag_in_progress
+  expect track.begin_drag(ids[1]) fails :drag_in_progress
+  expect track == before and track.dragged() == ids[0]
+}
+
+test "a drag has to begin before it can go on or end" {
+  var (track, _) = track_with([30])
+  expect track.drag_to(5) fails :no_drag
+  expect track.end_drag() fails :no_drag
+  expect track.cancel_drag() fails :no_drag
+}

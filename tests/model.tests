@@ -16,6 +16,9 @@ type Step =
   | lock(u8)
   | unlock(u8)
   | move_to(u8, Position)
+  | drag(u8, List<Position>, Ending)
+
+type Ending = drop | cancel
 
 type Model { spacing: Limits, markers: List<Marker> = [], gaps: List<Limits> = [Limits {}] }
 
@@ -130,6 +133,21 @@ fn Pair.set_limits(edit self, gap: Gap, at: Int, limits: Limits) {
   @agree(was_accepted, edited)
 }
 
+// Each step of a gesture should end as a single move from the gesture's beginning would.
+fn Pair.drag(edit self, index: Int, targets: [Position], ending: Ending) {
+  var origin = copy @model
+  @track.begin_drag(origin.markers[index].id)
+  for target in targets {
+    expect @track.drag_to(target) == @model.settle(origin.best_layout(index, target), index, target)
+    expect @track.markers() == @model.markers
+  }
+
+  match ending {
+    :drop => expect @track.end_drag() == origin.place(@model.layout())
+    :cancel => expect @track.cancel_drag() == @model.place(origin.layout())
+  }
+}
+
 fn Pair.agree(edit self, was_accepted: Bool, take edited: Model) {
   expect was_accepted == edited.is_legal()
   if was_accepted { @model = edited }
@@ -164,6 +182,9 @@ fn Pair.apply(edit self, step: Step) {
     :move_to(pick, target) => if @pick(pick) is some((index, id)) {
       expect @track.move_to(id, target)
         == @model.settle(@model.best_layout(index, target), index, target)
+    }
+    :drag(pick, targets, ending) => if @pick(pick) is some((index, _)) {
+      @drag(index, targets, ending)
     }
   }
 
