@@ -147,6 +147,33 @@ export fn Track.insert(
   id
 }
 
+// Removes a marker, even a locked one. It moves no others, and its id is never used again.
+//
+// `joined` is the limits of the gap that replaces the two beside it. By default they're those of
+// the one that touches a boundary, or else of the one before it. An emptied track has none.
+export fn Track.remove(edit self, id: MarkerId, joined: Limits? = none) fails Refusal {
+  claim if fails { identical(self, old self) }
+  claim if succeeds {
+    (old self).index_of(id) is some(index) and @points == (old @points).without(index)
+  }
+
+  @refuse_during_drag()
+  index = @index_of(id) else fail :unknown_marker
+  limits = joined else @joined_limits(index)
+  check_gap(@points[index - 1].position, @points[index + 1].position, limits)
+
+  _ = @points.remove(index)
+  _ = @gaps.remove(index)
+  @gaps[index - 1] = limits
+}
+
+fn Track.joined_limits(self, index: Int) -> Limits {
+  proved require 0 < index < @gaps.size
+
+  if @markers().size == 1 { return Limits {} }
+  if index == @markers().size { @gaps[index] } else { @gaps[index - 1] }
+}
+
 // Returns none if the gap's marker isn't on the track.
 export fn Track.limits(self, gap: Gap) -> Limits? { @gaps[try @gap_index(gap)] }
 

@@ -204,6 +204,7 @@ test "nothing else can change the track during a drag" {
   before = copy track
   expect track.insert(60) fails :drag_in_progress
   expect track.set_limits(:after(ids[0]), free) fails :drag_in_progress
+  expect track.remove(ids[1]) fails :drag_in_progress
   expect track.lock(ids[1]) fails :drag_in_progress
   expect track.unlock(ids[1]) fails :drag_in_progress
   expect track.move_to(ids[1], 50) fails :drag_in_progress
@@ -216,4 +217,34 @@ test "a drag has to begin before it can go on or end" {
   expect track.drag_to(5) fails :no_drag
   expect track.end_drag() fails :no_drag
   expect track.cancel_drag() fails :no_drag
+}
+
+test "removing a new marker puts the limits back as they were" {
+  var track = Track.new(0, 100, apart)
+  _ = track.insert(30, before: Limits { min: 1 }, after: Limits { min: 2 })
+  _ = track.insert(70, before: Limits { min: 3 })
+  before = copy track
+  track.remove(track.insert(each(10, 50, 90)))
+  expect track.markers() == before.markers() and track.all_limits() == before.all_limits()
+}
+
+test "a marker can't be removed if that leaves too wide a gap" {
+  var (track, ids) = track_with([30, 45, 60])
+  expect track.remove(ids[1]) fails :too_wide(_)
+  track.remove(ids[1], joined: apart)
+  expect track.positions() == [30, 60] and track.limits(:after(ids[0])) == apart
+}
+
+test "a removed marker's id names nothing, even after another takes its place" {
+  var (track, ids) = track_with([30])
+  gone = ids[0]
+  track.lock(gone)
+  track.remove(gone)
+  _ = track.insert(30)
+  expect track.get(gone) is none and track.limits(:after(gone)) is none
+  expect track.remove(gone) fails :unknown_marker
+  expect track.set_limits(:before(gone), free) fails :unknown_marker
+  expect track.lock(gone) fails :unknown_marker
+  expect track.move_to(gone, 40) fails :unknown_marker
+  expect track.begin_drag(gone) fails :unknown_marker
 }

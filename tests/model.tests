@@ -11,6 +11,7 @@ type SmallLimits { min: Width, slack: Width? }
 // A u8 picks one of the markers.
 type Step =
   | insert(Position, SmallLimits?, SmallLimits?)
+  | remove(u8, SmallLimits?)
   | limit_before(u8, SmallLimits)
   | limit_after(u8, SmallLimits)
   | lock(u8)
@@ -126,6 +127,20 @@ fn Pair.insert(edit self, position: Int, before: Limits?, after: Limits?) {
   }
 }
 
+fn Pair.remove(edit self, at: Int, joined: Limits?) {
+  var was_accepted = true, edited = copy @model
+  @track.remove(edited.markers.remove(at).id, joined) catch _ { was_accepted = false }
+  before = edited.gaps.remove(at)
+  after = edited.gaps[at]
+  edited.gaps[at] = joined else match (at == 0, at == edited.markers.size) {
+    (true, true) => Limits {}
+    (false, true) => after
+    (_, false) => before
+  }
+
+  @agree(was_accepted, edited)
+}
+
 fn Pair.set_limits(edit self, gap: Gap, at: Int, limits: Limits) {
   var was_accepted = true, edited = copy @model
   @track.set_limits(gap, limits) catch _ { was_accepted = false }
@@ -164,6 +179,9 @@ fn Pair.apply(edit self, step: Step) {
     // More markers would leave the model too many layouts to try.
     :insert(position, before, after) => if @model.markers.size < 5 {
       @insert(position, before.map(small => small.limits()), after.map(small => small.limits()))
+    }
+    :remove(pick, joined) => if @pick(pick) is some((index, _)) {
+      @remove(index, joined.map(small => small.limits()))
     }
     :limit_before(pick, small) => if @pick(pick) is some((index, id)) {
       @set_limits(:before(id), index, small.limits())
