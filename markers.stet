@@ -82,6 +82,17 @@ pub type Track {
     every j in 1..i { @points[i].id != @points[j].id }
   }
 
+  // No call moves a boundary or a locked marker.
+  claim every pub method {
+    @start() == (old self).start()
+      and @end() == (old self).end()
+      and every was in (old self).markers() {
+        every now in @markers() {
+          if was.is_locked and now.id == was.id { now.position == was.position }
+        }
+      }
+  }
+
 // Makes an empty track from `start` to `end`, inclusive. `spacing` gives the limits that gaps
 // between markers start with.
 export fn Track.new(start: Int, end: Int, spacing: Limits = Limits {}) -> Track fails Refusal {

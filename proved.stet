@@ -1,6 +1,23 @@
-// Laws that span several calls, in the terms that a user of the package sees. This file is only
+// Laws of the package, in the terms that a user of the package sees. This file is only
 // here for its proofs, and can't be imported.
 import ./markers { MarkerId, Track }
+
+// On any track, each gap that a user can see is within the limits that they can see.
+pub proof fn gaps_are_within_limits(track: Track) {
+  spec edges = [track.start()] + track.markers().map(marker => marker.position) + [track.end()]
+
+  claim track.all_limits().size == track.markers().size + 1
+  claim every i, limits in track.all_limits() {
+    width = edges[i + 1] - edges[i]
+    limits.min <= width <= (limits.max else width)
+  }
+}
+
+// On any track, no marker has passed another or left the track.
+pub proof fn markers_are_in_order(track: Track, i: Int, j: Int) {
+  require 0 <= i <= j < track.markers().size
+  claim track.start() <= track.markers()[i].position <= track.markers()[j].position <= track.end()
+}
 
 // Dragging away and back within one gesture restores every marker exactly, wherever the pointer
 // went in between.
