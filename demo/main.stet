@@ -1,0 +1,52 @@
+// A program that uses the package. It drags one of a window's pane dividers about, and draws each
+// step.
+import markers { Limits, MarkerId, Outcome, Track }
+
+type Window { track: Track, names: Map<MarkerId, Text> = Map() }
+
+fn Window.add_divider(edit self, name: Str, position: Int) -> MarkerId {
+  id = @track.insert(position)
+  @names[id] = name
+  id
+}
+
+fn Window.name(self, id: MarkerId) -> Str { @names.get(id) else panic("every divider has a name") }
+
+// A locked divider is drawn as a capital.
+fn Window.draw(self, caption: Str) {
+  var cells = List<Text>.filled(@track.end() + 1, ".")
+  for marker in @track.markers() {
+    name = @name(marker.id)
+    cells[marker.position] = if marker.is_locked { name.upper_ascii() } else { name }
+  }
+
+  Console.print("[{cells.join("")}] {caption}")
+}
+
+fn Window.describe(self, outcome: Outcome) -> Text {
+  moved = "moved {outcome.moved.map(shift => @name(shift.id)).join(", ")}"
+  match outcome.stopped_by else return moved {
+    :lock(id) => "{moved}; stopped by the lock on {@name(id)}"
+    :start => "{moved}; stopped by the left edge"
+    :end => "{moved}; stopped by the right edge"
+  }
+}
+
+fn main() {
+  var window = Window { track: Track.new(0, 44, spacing: Limits { min: 4, max: 14 }) }
+  a = window.add_divider("a", 8)
+  b = window.add_divider("b", 17)
+  _ = window.add_divider("c", 27)
+  d = window.add_divider("d", 38)
+  window.track.set_limits(:before(a), Limits { min: 3 })
+  window.track.lock(d)
+  window.draw("inner panes are 4 to 14 wide, and d is locked")
+
+  window.track.begin_drag(b)
+  for pointer in [21, 26, 44, 0, 17] {
+    outcome = window.track.drag_to(pointer)
+    window.draw("drag b to {pointer}: {window.describe(outcome)}")
+  }
+
+  Console.print("The gesture left {window.track.end_drag().size} dividers out of place.")
+}
