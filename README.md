@@ -1,2 +1,86 @@
 # markers
-Ordered markers on a line with minimum and maximum gaps, where moving one pushes or pulls the others only as far as it must.
+Ordered markers on a line with minimum and maximum gaps, where moving one pushes or pulls the others only as far as it must. It suits gradient stops, pane dividers and timed cues.
+
+Add it to a program with `stet add PATH/TO/THIS/FOLDER local/markers`.
+
+```stet
+import local/markers { Limits, Track }
+
+fn main() {
+  // Markers on this track have to be at least 10 apart.
+  var track = Track.new(0, 100, spacing: Limits { min: 10 })
+  red = track.insert(20)
+  green = track.insert(40)
+  blue = track.insert(80)
+  track.set_limits(:after(red), Limits { min: 10, max: 25 })
+  track.lock(blue)
+
+  // Red pushes green until green is up against blue.
+  track.begin_drag(red)
+  outcome = track.drag_to(95)
+  Console.print("{outcome.position}")  // 60
+  Console.print("{outcome.moved.map(shift => shift.id) == [red, green]}")  // true
+  Console.print("{outcome.stopped_by == :lock(blue)}")  // true
+
+  // Green comes back as red does.
+  _ = track.drag_to(20)
+  _ = track.end_drag()
+  Console.print("{track.markers().map(marker => marker.position)}")  // [20, 40, 80]
+}
+```
+
+demo/main.stet drags a pane divider, and draws each step:
+
+    [........a........b.........c..........D......] inner panes are 4 to 14 wide, and d is locked
+    [........a............b.....c..........D......] drag b to 21: moved b
+    [............a.............b...c.......D......] drag b to 26: moved a, b, c
+    [................a.............b...c...D......] drag b to 44: moved a, b, c; stopped by the lock on d
+    [......a...b.............c.............D......] drag b to 0: moved a, b, c; stopped by the lock on d
+    [........a........b.........c..........D......] drag b to 17: moved a, b, c
+
+For Python, build a wheel with `stet build --lib python -o dist/python`. hosts/python/test_markers.py shows the same calls there.
+
+## Calls
+| Call | What it does |
+|-|-|
+| `Track.new(start, end, spacing)` | Makes an empty track. The boundaries are inclusive, and can be any Ints. `spacing` is the limits that gaps between markers start with, and by default there are none. |
+| `insert(position, before, after)` | Adds a marker and returns its id. `before` and `after` are optional limits for the gaps beside it. |
+| `remove(id, joined)` | Removes a marker. `joined` is optional limits for the gap that's left. |
+| `set_limits(gap, limits)` | Sets the limits of the gap `:before(id)` or `:after(id)`, which may reach to a boundary. |
+| `lock(id)`, `unlock(id)` | Holds a marker in place, or lets it go. |
+| `move_to(id, target)` | Moves a marker in one step, as for an arrow key or a typed value. Neighbors stay where they're carried. |
+| `begin_drag(id)`, `drag_to(target)` | Moves a marker in a gesture. Each step is worked out from where the gesture began, so neighbors go back as the pointer does. |
+| `end_drag()`, `cancel_drag()` | Ends the gesture. `end_drag` returns what the whole gesture moved. `cancel_drag` undoes it, and returns what moved back. |
+| `markers()`, `get(id)`, `limits(gap)`, `all_limits()`, `start()`, `end()`, `dragged()` | Read the track. |
+
+`move_to` and `drag_to` return an `Outcome`:
+- `position` is where the marker ended up.
+- `moved` has the `id`, `from` and `to` of each marker that this call moved, in order.
+- `stopped_by` is `:lock(id)`, `:start` or `:end`, or none if the marker reached its target.
+
+Only moves push markers. `insert`, `remove` and `set_limits` fail with a `Refusal` if a gap would break its limits, and during a gesture every other edit is refused. Unless you give other limits:
+- Both halves of a split gap keep its limits. But a boundary's limits stay at the boundary, and the half between two markers gets `spacing`.
+- A joined gap keeps the limits of the half that touched a boundary, or else of the earlier half. Removing the only marker leaves no limits.
+
+`Limits { min, max }` are inclusive, and either can be left out. A negative `min`, or a `max` below it, is a caller's bug and panics, so pass numbers that a user typed through `Limits.checked(min, max)`, which returns none for those.
+
+A call takes at most time in proportion to the number of markers. A drag step took 5 µs with 1,000 markers, and 7 ms with a million.
+
+## What's proved
+For every track and every target:
+- Markers stay in order between the boundaries, and every gap stays within its limits.
+- No call moves a locked marker or a boundary.
+- A marker reaches its target if any legal layout allows it, and otherwise the nearest point that one does.
+- No legal layout that puts it there moves any neighbor less. In a gesture, that's measured from where the gesture began.
+- Dragging away and back within one gesture restores every marker exactly, and so does canceling.
+- `moved` lists exactly the markers that moved. `stopped_by` is there exactly when the marker fell short, and names a lock or boundary that would have stopped it there by itself.
+- A move is refused only for an unknown marker or during a gesture, and `drag_to` only outside one.
+- A refused call changes nothing.
+- No call on a track overflows or indexes out of range, apart from the counter for ids, which is checked at run time.
+
+## What's only tested
+- That `insert`, `remove`, `set_limits`, `lock` and `unlock` accept every legal request, which limits the gaps have afterward, and which reason a refusal gives.
+- Which of two locks is named when both stop a marker at once.
+- That a removed marker's id is never used again.
+
+Tests compare the package with a model that tries every layout of a short track, and drag 200,000 markers from Python. Other languages haven't been tried.
