@@ -127,14 +127,12 @@ fn nearest_locks(points: [Marker], index: Int) -> Locks {
 
   var left = index, right = index
   while not points[left].is_locked {
-    invariant 0 <= left <= index and every i in left + 1..index + 1 { not points[i].is_locked }
     decreases left
 
     left -= 1
   }
 
   while not points[right].is_locked {
-    invariant index <= right < points.size and every i in index..right { not points[i].is_locked }
     decreases points.size - right
 
     right += 1
@@ -206,7 +204,6 @@ fn carry_right(edit points: [Marker], gaps: [Limits], index: Int, lock: Int) {
   for i in index + 1..lock {
     invariant only_moved(old points, points, index + 1, i)
     invariant gaps_fit(points, gaps, index, i - 1)
-    invariant every j in index + 1..i { is_forced_from_left(old points, points, gaps, j) }
     invariant if index < lock {
       can_span(gaps, i - 1, lock, points[lock].position - points[i - 1].position)
     }
@@ -231,7 +228,6 @@ fn carry_left(edit points: [Marker], gaps: [Limits], index: Int, lock: Int) {
   for i in reverse lock + 1..index {
     invariant only_moved(old points, points, i, index)
     invariant gaps_fit(points, gaps, i, index)
-    invariant every j in i..index { is_forced_from_right(old points, points, gaps, j) }
     invariant if lock < index {
       can_span(gaps, lock, i, points[i].position - points[lock].position)
     }

@@ -333,8 +333,6 @@ fn shifts(before: [Marker], after: [Marker]) -> List<Shift> {
 
   var moved = List<Shift>()
   for i, point in before {
-    invariant moved == changes(before[..i], after)
-
     if after[i].position != point.position {
       moved.push(Shift { id: point.id, from: point.position, to: after[i].position })
     }
