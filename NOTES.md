@@ -9,6 +9,8 @@
 - **Which limits apply when a new marker splits a gap?** Both halves keep the gap's limits, unless
   the caller gives others. But where a gap at a boundary is split, the half that lies between two
   markers gets the track's spacing.
+- **Can a marker be removed?** The spec doesn't say. Here it can, even if it's locked, since a lock
+  only stops movement.
 
 ## Rules that must always hold
 1. My markers stay in order between the boundaries, and every gap stays within its limits.

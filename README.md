@@ -45,7 +45,7 @@ For Python, build a wheel with `stet build --lib python -o dist/python`. hosts/p
 |-|-|
 | `Track.new(start, end, spacing)` | Makes an empty track. The boundaries are inclusive, and can be any Ints. `spacing` is the limits that gaps between markers start with, and by default there are none. |
 | `insert(position, before, after)` | Adds a marker and returns its id. `before` and `after` are optional limits for the gaps beside it. |
-| `remove(id, joined)` | Removes a marker. `joined` is optional limits for the gap that's left. |
+| `remove(id, joined)` | Removes a marker, even a locked one. `joined` is optional limits for the gap that's left. |
 | `set_limits(gap, limits)` | Sets the limits of the gap `:before(id)` or `:after(id)`, which may reach to a boundary. |
 | `lock(id)`, `unlock(id)` | Holds a marker in place, or lets it go. |
 | `move_to(id, target)` | Moves a marker in one step, as for an arrow key or a typed value. Neighbors stay where they're carried. |
@@ -74,12 +74,12 @@ For every track and every target:
 - No legal layout that puts it there moves any neighbor less. In a gesture, that's measured from where the gesture began.
 - Dragging away and back within one gesture restores every marker exactly, and so does canceling.
 - `moved` lists exactly the markers that moved. `stopped_by` is there exactly when the marker fell short, and names a lock or boundary that would have stopped it there by itself.
-- A move is refused only for an unknown marker or during a gesture, and `drag_to` only outside one.
+- A move, a lock or an unlock is refused only for an unknown marker or during a gesture, and `drag_to` only outside one.
 - A refused call changes nothing.
 - No call on a track overflows or indexes out of range, apart from the counter for ids, which is checked at run time.
 
 ## What's only tested
-- That `insert`, `remove`, `set_limits`, `lock` and `unlock` accept every legal request, which limits the gaps have afterward, and which reason a refusal gives.
+- That `insert`, `remove` and `set_limits` accept every legal request, which limits the gaps have afterward, and which reason a refusal gives.
 - Which of two locks is named when both stop a marker at once.
 - That a removed marker's id is never used again.
 

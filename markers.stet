@@ -200,12 +200,21 @@ export fn Track.set_limits(edit self, gap: Gap, limits: Limits) fails Refusal {
 }
 
 // Holds a marker where it is, until it's unlocked.
-export fn Track.lock(edit self, id: MarkerId) fails Refusal { @set_locked(id, true) }
+export fn Track.lock(edit self, id: MarkerId) fails Refusal {
+  claim fails == ((old self).get(id) is none or old @drag is not none)
+  claim if fails { identical(self, old self) } else { @get(id)?.is_locked == true }
 
-export fn Track.unlock(edit self, id: MarkerId) fails Refusal { @set_locked(id, false) }
+  @set_locked(id, true)
+}
+
+export fn Track.unlock(edit self, id: MarkerId) fails Refusal {
+  claim fails == ((old self).get(id) is none or old @drag is not none)
+  claim if fails { identical(self, old self) } else { @get(id)?.is_locked == false }
+
+  @set_locked(id, false)
+}
 
 fn Track.set_locked(edit self, id: MarkerId, is_locked: Bool) fails Refusal {
-  claim if fails { identical(self, old self) }
   claim if succeeds {
     @markers() == (old self).markers().map(marker => {
       if marker.id == id { Marker { ..marker, is_locked } } else { marker }
