@@ -98,7 +98,11 @@ pub type Track {
 export fn Track.new(start: Int, end: Int, spacing: Limits = Limits {}) -> Track fails Refusal {
   claim fails == (end < start)
   claim if succeeds { result.start() == start and result.end() == end }
-  claim if succeeds { result.markers().is_empty() }
+  claim if succeeds {
+    result.markers().is_empty() and result.all_limits() == [Limits {}]
+  }
+
+  claim if succeeds { result.spacing == spacing and result.drag is none }
 
   if end < start { fail :end_before_start }
   Track { points: [boundary(start), boundary(end)], gaps: [Limits {}], spacing, last_id: 0 }
@@ -117,7 +121,11 @@ export fn Track.markers(self) -> [Marker] { @points[1..@gaps.size] }
 export fn Track.all_limits(self) -> [Limits] { @gaps }
 
 // Returns none if the marker isn't on the track.
-export fn Track.get(self, id: MarkerId) -> Marker? { @points[try @index_of(id)] }
+export fn Track.get(self, id: MarkerId) -> Marker? {
+  claim result == @markers().first_where(marker => marker.id == id)
+
+  @points[try @index_of(id)]
+}
 
 // Adds an unlocked marker, after any that are already at that position. It moves no others.
 //
@@ -186,12 +194,19 @@ fn Track.joined_limits(self, index: Int) -> Limits {
 }
 
 // Returns none if the gap's marker isn't on the track.
-export fn Track.limits(self, gap: Gap) -> Limits? { @gaps[try @gap_index(gap)] }
+export fn Track.limits(self, gap: Gap) -> Limits? {
+  claim if @gap_index(gap) is some(index) { result == @all_limits()[index] } else { result is none }
+
+  @gaps[try @gap_index(gap)]
+}
 
 // Replaces a gap's limits. It moves no markers, so the gap has to be within the new ones already.
 export fn Track.set_limits(edit self, gap: Gap, limits: Limits) fails Refusal {
   claim if fails { identical(self, old self) } else { @limits(gap) == limits }
-  claim @points == old @points
+  claim identical(self, Track { ..old self, gaps: @gaps })
+  claim if succeeds {
+    (old self).gap_index(gap) is some(index) and @gaps == (old @gaps).with_item_at(index, limits)
+  }
 
   @refuse_during_drag()
   index = @gap_index(gap) else fail :unknown_marker
@@ -203,6 +218,8 @@ export fn Track.set_limits(edit self, gap: Gap, limits: Limits) fails Refusal {
 export fn Track.lock(edit self, id: MarkerId) fails Refusal {
   claim fails == ((old self).get(id) is none or old @drag is not none)
   claim if fails { identical(self, old self) } else { @get(id)?.is_locked == true }
+  claim if succeeds { @markers() == with_lock((old self).markers(), id, true) }
+  claim identical(self, Track { ..old self, points: @points })
 
   @set_locked(id, true)
 }
@@ -210,17 +227,13 @@ export fn Track.lock(edit self, id: MarkerId) fails Refusal {
 export fn Track.unlock(edit self, id: MarkerId) fails Refusal {
   claim fails == ((old self).get(id) is none or old @drag is not none)
   claim if fails { identical(self, old self) } else { @get(id)?.is_locked == false }
+  claim if succeeds { @markers() == with_lock((old self).markers(), id, false) }
+  claim identical(self, Track { ..old self, points: @points })
 
   @set_locked(id, false)
 }
 
 fn Track.set_locked(edit self, id: MarkerId, is_locked: Bool) fails Refusal {
-  claim if succeeds {
-    @markers() == (old self).markers().map(marker => {
-      if marker.id == id { Marker { ..marker, is_locked } } else { marker }
-    })
-  }
-
   @refuse_during_drag()
   index = @index_of(id) else fail :unknown_marker
   @points[index].is_locked = is_locked
@@ -231,7 +244,7 @@ fn Track.set_locked(edit self, id: MarkerId, is_locked: Bool) fails Refusal {
 export fn Track.move_to(edit self, id: MarkerId, target: Int) -> Outcome fails Refusal {
   claim fails == ((old self).get(id) is none or old @drag is not none)
   claim if fails { identical(self, old self) }
-  claim @gaps == old @gaps
+  claim identical(self, Track { ..old self, points: @points })
   claim if succeeds and (old self).index_of(id) is some(index) {
     chain.is_best_move(old @points, @points, @gaps, index, target)
       and result.reports(old @points, @points, @gaps, index, target)
@@ -253,7 +266,7 @@ export fn Track.begin_drag(edit self, id: MarkerId) fails Refusal {
     @dragged() == id and @drag is some(drag) and drag.origin == @points
   }
 
-  claim @points == old @points and @gaps == old @gaps
+  claim identical(self, Track { ..old self, drag: @drag })
 
   @refuse_during_drag()
   index = @index_of(id) else fail :unknown_marker
@@ -261,14 +274,18 @@ export fn Track.begin_drag(edit self, id: MarkerId) fails Refusal {
 }
 
 // The marker that's being dragged, if there is one.
-export fn Track.dragged(self) -> MarkerId? { @points[try @drag?.index].id }
+export fn Track.dragged(self) -> MarkerId? {
+  claim if @drag is some(drag) { result == drag.origin[drag.index].id } else { result is none }
+
+  @points[try @drag?.index].id
+}
 
 // Like `move_to`, but worked out from where the markers were when the gesture began, so that those
 // that were carried along go back as the pointer does. `moved` is what changed in this call.
 export fn Track.drag_to(edit self, target: Int) -> Outcome fails Refusal {
   claim fails == (old @drag is none)
   claim if fails { identical(self, old self) }
-  claim @gaps == old @gaps and @drag == old @drag
+  claim identical(self, Track { ..old self, points: @points })
   claim if succeeds and @drag is some(drag) {
     chain.is_best_move(drag.origin, @points, @gaps, drag.index, target)
       and result.reports(old @points, @points, @gaps, drag.index, target)
@@ -295,7 +312,7 @@ export fn Track.end_drag(edit self) -> List<Shift> fails Refusal {
 export fn Track.cancel_drag(edit self) -> List<Shift> fails Refusal {
   claim fails == (old @drag is none)
   claim if fails { identical(self, old self) }
-  claim @gaps == old @gaps and @drag is none
+  claim identical(self, Track { ..old self, points: @points, drag: none })
   claim if succeeds and old @drag is some(drag) {
     @points == drag.origin and result == changes(old @points, @points)
   }
@@ -360,6 +377,9 @@ fn Track.index_of(self, id: MarkerId) -> Int? {
 
 // Where a gap is in `gaps`.
 fn Track.gap_index(self, gap: Gap) -> Int? {
+  claim every i in 0..@gaps.size { (result == i) == gap.names(@points, i) }
+  claim if result is some(index) { 0 <= index < @gaps.size }
+
   match gap {
     :before(id) => (try @index_of(id)) - 1
     :after(id) => @index_of(id)
@@ -375,6 +395,18 @@ fn check_gap(from: Int, to: Int, limits: Limits) fails Refusal {
 }
 
 // The claims above are written in terms of these definitions, which are never compiled.
+
+// Whether this is a name for the gap between the points at `index` and `index + 1`.
+spec fn Gap.names(self, points: [Marker], index: Int) -> Bool {
+  match self {
+    :before(id) => 0 <= index < points.size - 2 and points[index + 1].id == id
+    :after(id) => 0 < index < points.size - 1 and points[index].id == id
+  }
+}
+
+spec fn with_lock(markers: [Marker], id: MarkerId, is_locked: Bool) -> [Marker] {
+  markers.map(marker => if marker.id == id { Marker { ..marker, is_locked } } else { marker })
+}
 
 // Whether an outcome tells the truth about sending the marker at `index` toward `target`.
 spec fn Outcome.reports(
