@@ -3,6 +3,8 @@
 
 pub module
 
+part proofs/markers
+
 must only panic explicitly
 
 import ./chain
@@ -138,19 +140,21 @@ export fn Track.insert(
   before: Limits? = none,
   after: Limits? = none,
 ) -> MarkerId fails Refusal {
+  spec at = (old self).gap_at(position)
+  spec halves = (old self).halves(at, before, after)
+
   claim if fails { identical(self, old self) }
   claim if succeeds {
-    any at in 1..old @points.size {
-      @points
-        == (old @points)[..at]
-          + [Marker { id: result, position, is_locked: false }]
-          + (old @points)[at..]
-    }
+    @points == with_marker(old @points, at, Marker { id: result, position, is_locked: false })
+      and @gaps == with_split(old @gaps, at, halves)
   }
+
+  claim @spacing == old @spacing and @drag == old @drag
 
   @refuse_during_drag()
   if not @start() <= position <= @end() { fail :outside_track }
   split = @markers().partition_point(marker => marker.position <= position)
+  proof @finds_gap(position, split)
   is_first = split == 0
   is_last = split == @gaps.size - 1
   limits_before = before else if is_last and not is_first { @spacing } else { @gaps[split] }
@@ -173,8 +177,12 @@ export fn Track.insert(
 export fn Track.remove(edit self, id: MarkerId, joined: Limits? = none) fails Refusal {
   claim if fails { identical(self, old self) }
   claim if succeeds {
-    (old self).index_of(id) is some(index) and @points == (old @points).without(index)
+    (old self).index_of(id) is some(index)
+      and @points == (old @points).without(index)
+      and @gaps == with_join(old @gaps, index, joined)
   }
+
+  claim identical(self, Track { ..old self, points: @points, gaps: @gaps })
 
   @refuse_during_drag()
   index = @index_of(id) else fail :unknown_marker
@@ -406,6 +414,51 @@ spec fn Gap.names(self, points: [Marker], index: Int) -> Bool {
 
 spec fn with_lock(markers: [Marker], id: MarkerId, is_locked: Bool) -> [Marker] {
   markers.map(marker => if marker.id == id { Marker { ..marker, is_locked } } else { marker })
+}
+
+// The gap that a new marker splits. It goes after any markers that are already at that position.
+spec fn Track.gap_at(self, position: Int) -> Int {
+  claim 0 <= result < @gaps.size
+
+  @markers().count(marker => marker.position <= position)
+}
+
+// The limits on each side of a marker that splits the gap `at`. A half between two markers gets the
+// track's spacing if the other half touches a boundary, and any other half keeps the gap's limits.
+spec fn Track.halves(self, at: Int, before: Limits?, after: Limits?) -> (Limits, Limits) {
+  require 0 <= at < @gaps.size
+
+  kept = @gaps[at]
+  match (at == 0, at == @gaps.size - 1) {
+    (true, false) => (before else kept, after else @spacing)
+    (false, true) => (before else @spacing, after else kept)
+    else => (before else kept, after else kept)
+  }
+}
+
+spec fn with_marker(points: [Marker], at: Int, marker: Marker) -> [Marker] {
+  require 0 <= at < points.size
+
+  points[..at + 1] + [marker] + points[at + 1..]
+}
+
+spec fn with_split(gaps: [Limits], at: Int, halves: (Limits, Limits)) -> [Limits] {
+  require 0 <= at < gaps.size
+
+  gaps[..at] + [halves.0, halves.1] + gaps[at + 1..]
+}
+
+// The limits that are left once the point at `index` is removed.
+spec fn with_join(gaps: [Limits], index: Int, joined: Limits?) -> [Limits] {
+  require 0 < index < gaps.size
+
+  limits = joined else match (index == 1, index == gaps.size - 1) {
+    (true, true) => Limits {}
+    (false, true) => gaps[index]
+    (_, false) => gaps[index - 1]
+  }
+
+  gaps[..index - 1] + [limits] + gaps[index + 1..]
 }
 
 // Whether an outcome tells the truth about sending the marker at `index` toward `target`.
