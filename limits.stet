@@ -10,6 +10,9 @@ pub data Limits { min: Int = 0, max: Int? = none }
 
 // For numbers that a user entered. Returns none if `min` is negative, or `max` is less than `min`.
 export fn Limits.checked(min: Int, max: Int? = none) -> Limits? {
+  claim (result is none) == (min < 0 or (max is some(most) and most < min))
+  claim if result is some(limits) { limits.min == min and limits.max == max }
+
   if 0 <= min <= (max else min) { Limits { min, max } } else { none }
 }
 

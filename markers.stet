@@ -140,13 +140,16 @@ export fn Track.insert(
   before: Limits? = none,
   after: Limits? = none,
 ) -> MarkerId fails Refusal {
+  // The track as it would be with the marker. Its id has no bearing on whether that's legal.
   spec at = (old self).gap_at(position)
-  spec halves = (old self).halves(at, before, after)
+  spec added = Marker { id: boundary_id, position, is_locked: false }
+  spec points = with_marker(old @points, at, added)
+  spec gaps = with_split(old @gaps, at, (old self).halves(at, before, after))
 
+  claim succeeds == (old @drag is none and chain.is_legal(points, gaps))
   claim if fails { identical(self, old self) }
   claim if succeeds {
-    @points == with_marker(old @points, at, Marker { id: result, position, is_locked: false })
-      and @gaps == with_split(old @gaps, at, halves)
+    @points == with_marker(old @points, at, Marker { ..added, id: result }) and @gaps == gaps
   }
 
   claim @spacing == old @spacing and @drag == old @drag
@@ -175,6 +178,10 @@ export fn Track.insert(
 // `joined` is the limits of the gap that replaces the two beside it. By default they're those of
 // the one that touches a boundary, or else of the one before it. An emptied track has none.
 export fn Track.remove(edit self, id: MarkerId, joined: Limits? = none) fails Refusal {
+  claim succeeds
+    == (old @drag is none
+      and (old self).index_of(id) is some(index)
+      and chain.is_legal((old @points).without(index), with_join(old @gaps, index, joined)))
   claim if fails { identical(self, old self) }
   claim if succeeds {
     (old self).index_of(id) is some(index)
@@ -210,6 +217,10 @@ export fn Track.limits(self, gap: Gap) -> Limits? {
 
 // Replaces a gap's limits. It moves no markers, so the gap has to be within the new ones already.
 export fn Track.set_limits(edit self, gap: Gap, limits: Limits) fails Refusal {
+  claim succeeds
+    == (old @drag is none
+      and (old self).gap_index(gap) is some(index)
+      and chain.is_legal(old @points, (old @gaps).with_item_at(index, limits)))
   claim if fails { identical(self, old self) } else { @limits(gap) == limits }
   claim identical(self, Track { ..old self, gaps: @gaps })
   claim if succeeds {
