@@ -27,5 +27,8 @@
   already there.
 - A marker that's moved or dragged while it's locked isn't refused. It stays put, and is named as
   the lock that stopped it.
+- If there are several reasons to refuse a request, a gesture comes first, then an unknown marker or
+  a position outside the track, and then the first gap from the start that would break its limits.
+  That refusal carries the limits that the gap would have had.
 - If the lock or boundary ahead and the one behind stop a marker at the same point, the one ahead is
   named. A marker that lands exactly on its target wasn't stopped, even if it could go no farther.

@@ -98,7 +98,7 @@ pub type Track {
 // Makes an empty track from `start` to `end`, inclusive. `spacing` gives the limits that gaps
 // between markers start with.
 export fn Track.new(start: Int, end: Int, spacing: Limits = Limits {}) -> Track fails Refusal {
-  claim fails == (end < start)
+  claim if end < start { fails :end_before_start } else { succeeds }
   claim if succeeds { result.start() == start and result.end() == end }
   claim if succeeds {
     result.markers().is_empty() and result.all_limits() == [Limits {}]
@@ -147,6 +147,16 @@ export fn Track.insert(
   spec gaps = with_split(old @gaps, at, (old self).halves(at, before, after))
 
   claim succeeds == (old @drag is none and chain.is_legal(points, gaps))
+  claim if fails reason {
+    if old @drag is not none {
+      reason == :drag_in_progress
+    } else if not @start() <= position <= @end() {
+      reason == :outside_track
+    } else {
+      reason.is_first_misfit(points, gaps)
+    }
+  }
+
   claim if fails { identical(self, old self) }
   claim if succeeds {
     @points == with_marker(old @points, at, Marker { ..added, id: result }) and @gaps == gaps
@@ -182,6 +192,14 @@ export fn Track.remove(edit self, id: MarkerId, joined: Limits? = none) fails Re
     == (old @drag is none
       and (old self).index_of(id) is some(index)
       and chain.is_legal((old @points).without(index), with_join(old @gaps, index, joined)))
+  claim if fails reason {
+    if old @drag is none and (old self).index_of(id) is some(index) {
+      reason.is_first_misfit((old @points).without(index), with_join(old @gaps, index, joined))
+    } else {
+      reason == (old self).busy_or_unknown()
+    }
+  }
+
   claim if fails { identical(self, old self) }
   claim if succeeds {
     (old self).index_of(id) is some(index)
@@ -221,6 +239,14 @@ export fn Track.set_limits(edit self, gap: Gap, limits: Limits) fails Refusal {
     == (old @drag is none
       and (old self).gap_index(gap) is some(index)
       and chain.is_legal(old @points, (old @gaps).with_item_at(index, limits)))
+  claim if fails reason {
+    if old @drag is none and (old self).gap_index(gap) is some(index) {
+      reason.is_first_misfit(old @points, (old @gaps).with_item_at(index, limits))
+    } else {
+      reason == (old self).busy_or_unknown()
+    }
+  }
+
   claim if fails { identical(self, old self) } else { @limits(gap) == limits }
   claim identical(self, Track { ..old self, gaps: @gaps })
   claim if succeeds {
@@ -236,6 +262,7 @@ export fn Track.set_limits(edit self, gap: Gap, limits: Limits) fails Refusal {
 // Holds a marker where it is, until it's unlocked.
 export fn Track.lock(edit self, id: MarkerId) fails Refusal {
   claim fails == ((old self).get(id) is none or old @drag is not none)
+  claim if fails reason { reason == (old self).busy_or_unknown() }
   claim if fails { identical(self, old self) } else { @get(id)?.is_locked == true }
   claim if succeeds { @markers() == with_lock((old self).markers(), id, true) }
   claim identical(self, Track { ..old self, points: @points })
@@ -245,6 +272,7 @@ export fn Track.lock(edit self, id: MarkerId) fails Refusal {
 
 export fn Track.unlock(edit self, id: MarkerId) fails Refusal {
   claim fails == ((old self).get(id) is none or old @drag is not none)
+  claim if fails reason { reason == (old self).busy_or_unknown() }
   claim if fails { identical(self, old self) } else { @get(id)?.is_locked == false }
   claim if succeeds { @markers() == with_lock((old self).markers(), id, false) }
   claim identical(self, Track { ..old self, points: @points })
@@ -262,6 +290,7 @@ fn Track.set_locked(edit self, id: MarkerId, is_locked: Bool) fails Refusal {
 // far as it must. Any target will do, even one that's off the track.
 export fn Track.move_to(edit self, id: MarkerId, target: Int) -> Outcome fails Refusal {
   claim fails == ((old self).get(id) is none or old @drag is not none)
+  claim if fails reason { reason == (old self).busy_or_unknown() }
   claim if fails { identical(self, old self) }
   claim identical(self, Track { ..old self, points: @points })
   claim if succeeds and (old self).index_of(id) is some(index) {
@@ -280,6 +309,7 @@ export fn Track.move_to(edit self, id: MarkerId, target: Int) -> Outcome fails R
 // Begins a gesture. Until `end_drag` or `cancel_drag`, only `drag_to` can change the track.
 export fn Track.begin_drag(edit self, id: MarkerId) fails Refusal {
   claim fails == ((old self).get(id) is none or old @drag is not none)
+  claim if fails reason { reason == (old self).busy_or_unknown() }
   claim if fails { identical(self, old self) }
   claim if succeeds {
     @dragged() == id and @drag is some(drag) and drag.origin == @points
@@ -302,7 +332,7 @@ export fn Track.dragged(self) -> MarkerId? {
 // Like `move_to`, but worked out from where the markers were when the gesture began, so that those
 // that were carried along go back as the pointer does. `moved` is what changed in this call.
 export fn Track.drag_to(edit self, target: Int) -> Outcome fails Refusal {
-  claim fails == (old @drag is none)
+  claim if old @drag is none { fails :no_drag } else { succeeds }
   claim if fails { identical(self, old self) }
   claim identical(self, Track { ..old self, points: @points })
   claim if succeeds and @drag is some(drag) {
@@ -319,7 +349,7 @@ export fn Track.drag_to(edit self, target: Int) -> Outcome fails Refusal {
 
 // Ends the gesture and leaves the markers where they are. Returns what the whole gesture moved.
 export fn Track.end_drag(edit self) -> List<Shift> fails Refusal {
-  claim fails == (old @drag is none)
+  claim if old @drag is none { fails :no_drag } else { succeeds }
   claim identical(self, Track { ..old self, drag: none })
   claim if succeeds and old @drag is some(drag) { result == changes(drag.origin, @points) }
 
@@ -329,7 +359,7 @@ export fn Track.end_drag(edit self) -> List<Shift> fails Refusal {
 
 // Ends the gesture and puts every marker back where it began. Returns the ones that went back.
 export fn Track.cancel_drag(edit self) -> List<Shift> fails Refusal {
-  claim fails == (old @drag is none)
+  claim if old @drag is none { fails :no_drag } else { succeeds }
   claim if fails { identical(self, old self) }
   claim identical(self, Track { ..old self, points: @points, drag: none })
   claim if succeeds and old @drag is some(drag) {
@@ -470,6 +500,23 @@ spec fn with_join(gaps: [Limits], index: Int, joined: Limits?) -> [Limits] {
   }
 
   gaps[..index - 1] + [limits] + gaps[index + 1..]
+}
+
+// Why a request that names a marker is refused, if it isn't for a gap's limits.
+spec fn Track.busy_or_unknown(self) -> Refusal {
+  if @drag is none { :unknown_marker } else { :drag_in_progress }
+}
+
+// Whether this carries the limits of the first gap that breaks them, and says which way it does.
+spec fn Refusal.is_first_misfit(self, points: [Marker], gaps: [Limits]) -> Bool {
+  require points.size == gaps.size + 1
+
+  any at, limits in gaps {
+    width = points[at + 1].position - points[at].position
+    not limits.allows(width)
+      and self == (if width < limits.min { :too_narrow(limits) } else { :too_wide(limits) })
+      and every i in 0..at { gaps[i].allows(points[i + 1].position - points[i].position) }
+  }
 }
 
 // Whether an outcome tells the truth about sending the marker at `index` toward `target`.

@@ -55,6 +55,14 @@ test "both halves of a gap between markers keep its limits" {
   expect track.all_limits() == [free, wide, wide, free]
 }
 
+test "when neither half of a split gap fits, the refusal is about the first" {
+  narrow = Limits { max: 5 }
+  wide = Limits { min: 60 }
+  var track = Track.new(0, 100)
+  expect track.insert(50, before: narrow, after: wide) fails :too_wide(narrow)
+  expect track.insert(50, before: wide, after: narrow) fails :too_narrow(wide)
+}
+
 test "a refusal says which limit was in the way" {
   limits = Limits { min: 3, max: 8 }
   expect "{Refusal.too_narrow(limits)}" == "a gap would be narrower than its minimum of 3"
@@ -71,10 +79,12 @@ test "a gap can be named from either side" {
 }
 
 test "limits that a gap doesn't meet are refused" {
+  wider = Limits { min: 21 }
+  narrower = Limits { max: 79 }
   var track = Track.new(0, 100)
   id = track.insert(20)
-  expect track.set_limits(:before(id), Limits { min: 21 }) fails :too_narrow(_)
-  expect track.set_limits(:after(id), Limits { max: 79 }) fails :too_wide(_)
+  expect track.set_limits(:before(id), wider) fails :too_narrow(wider)
+  expect track.set_limits(:after(id), narrower) fails :too_wide(narrower)
   expect track.all_limits() == [free, free]
   track.set_limits(:after(id), Limits { min: 80, max: 80 })
 }
@@ -83,7 +93,8 @@ test "a gap can be wider than the largest Int" {
   var track = Track.new(Int.min_value(), Int.max_value())
   id = track.insert(Int.max_value())
   track.set_limits(:before(id), Limits { min: Int.max_value() })
-  expect track.set_limits(:before(id), Limits { max: Int.max_value() }) fails :too_wide(_)
+  widest = Limits { max: Int.max_value() }
+  expect track.set_limits(:before(id), widest) fails :too_wide(widest)
 }
 
 test "a marker can be locked and unlocked, but a boundary can't" {
@@ -230,7 +241,11 @@ test "removing a new marker puts the limits back as they were" {
 
 test "a marker can't be removed if that leaves too wide a gap" {
   var (track, ids) = track_with([30, 45, 60])
-  expect track.remove(ids[1]) fails :too_wide(_)
+  inherited = Limits { max: 29 }
+  wider = Limits { min: 31 }
+  track.set_limits(:before(ids[1]), inherited)
+  expect track.remove(ids[1]) fails :too_wide(inherited)
+  expect track.remove(ids[1], joined: wider) fails :too_narrow(wider)
   track.remove(ids[1], joined: apart)
   expect track.positions() == [30, 60] and track.limits(:after(ids[0])) == apart
 }

@@ -1,5 +1,5 @@
 // Compares a short track with a model that works out each move by trying every layout.
-import markers { Gap, Limits, Marker, MarkerId, Outcome, Shift, Stop, Track }
+import markers { Gap, Limits, Marker, MarkerId, Outcome, Refusal, Shift, Stop, Track }
 
 const start = -3
 const end = 5
@@ -36,9 +36,17 @@ fn width_of(layout: [Int], gap: Int) -> Int {
 
 fn Model.layout(self) -> List<Int> { @markers.map(marker => marker.position) }
 
-fn Model.is_legal(self) -> Bool {
+// What's wrong with the model, if anything is.
+fn Model.fault(self) -> Refusal? {
   layout = @layout()
-  List.filled_by(@gaps.size, i => fits(@gaps[i], width_of(layout, i))).all(is_fine => is_fine)
+  if layout.any(position => not start <= position <= end) { return :outside_track }
+  for i, limits in @gaps {
+    width = width_of(layout, i)
+    if width < limits.min { return :too_narrow(limits) }
+    if not fits(limits, width) { return :too_wide(limits) }
+  }
+
+  none
 }
 
 // Every legal layout that leaves the locked markers where they are.
@@ -105,12 +113,17 @@ fn Model.settle(edit self, layout: [Int], index: Int, target: Int) -> Outcome {
   Outcome { position: layout[index], moved, stopped_by: @stopper(index, target) }
 }
 
-// Each edit is made to a copy of the model. The track has to accept it exactly if that's legal.
+// Each edit is made to a copy of the model. The track has to accept it if that's legal, and
+// otherwise say what's wrong with it.
 type Pair { track: Track, model: Model, issued: Set<MarkerId> = Set() }
 
 fn Pair.insert(edit self, position: Int, before: Limits?, after: Limits?) {
-  id = some(@track.insert(position, before, after)) catch _ { none }
-  var edited = copy @model
+  var refusal: Refusal? = none, edited = copy @model
+  id = some(@track.insert(position, before, after)) catch reason {
+    refusal = reason
+    none
+  }
+
   at = edited.markers.count(marker => marker.position <= position)
   split = edited.gaps[at]
   is_inner = 0 < at < edited.markers.size
@@ -120,7 +133,7 @@ fn Pair.insert(edit self, position: Int, before: Limits?, after: Limits?) {
     after else if is_inner or at == edited.markers.size { split } else { edited.spacing },
   )
   edited.markers.insert(at, Marker { id: id else MarkerId(0), position, is_locked: false })
-  @agree(id is not none, edited)
+  @agree(refusal, edited)
   if id is some(new) {
     expect not @issued.has(new)
     @issued.add(new)
@@ -128,8 +141,8 @@ fn Pair.insert(edit self, position: Int, before: Limits?, after: Limits?) {
 }
 
 fn Pair.remove(edit self, at: Int, joined: Limits?) {
-  var was_accepted = true, edited = copy @model
-  @track.remove(edited.markers.remove(at).id, joined) catch _ { was_accepted = false }
+  var refusal: Refusal? = none, edited = copy @model
+  @track.remove(edited.markers.remove(at).id, joined) catch reason { refusal = reason }
   before = edited.gaps.remove(at)
   after = edited.gaps[at]
   edited.gaps[at] = joined else match (at == 0, at == edited.markers.size) {
@@ -138,14 +151,14 @@ fn Pair.remove(edit self, at: Int, joined: Limits?) {
     (_, false) => before
   }
 
-  @agree(was_accepted, edited)
+  @agree(refusal, edited)
 }
 
 fn Pair.set_limits(edit self, gap: Gap, at: Int, limits: Limits) {
-  var was_accepted = true, edited = copy @model
-  @track.set_limits(gap, limits) catch _ { was_accepted = false }
+  var refusal: Refusal? = none, edited = copy @model
+  @track.set_limits(gap, limits) catch reason { refusal = reason }
   edited.gaps[at] = limits
-  @agree(was_accepted, edited)
+  @agree(refusal, edited)
 }
 
 // Each step of a gesture should end as a single move from the gesture's beginning would.
@@ -163,9 +176,9 @@ fn Pair.drag(edit self, index: Int, targets: [Position], ending: Ending) {
   }
 }
 
-fn Pair.agree(edit self, was_accepted: Bool, take edited: Model) {
-  expect was_accepted == edited.is_legal()
-  if was_accepted { @model = edited }
+fn Pair.agree(edit self, refusal: Refusal?, take edited: Model) {
+  expect refusal == edited.fault()
+  if refusal is none { @model = edited }
 }
 
 fn Pair.pick(self, pick: u8) -> (Int, MarkerId)? {
