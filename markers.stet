@@ -84,6 +84,13 @@ pub type Track {
     every j in 1..i { @points[i].id != @points[j].id }
   }
 
+  // Once a marker has been removed, no call brings its id back.
+  claim every pub method {
+    every id: MarkerId {
+      if (old self).has_retired(id) { @has_retired(id) }
+    }
+  }
+
   // No call moves a boundary or a locked marker.
   claim every pub method {
     @start() == (old self).start()
@@ -208,6 +215,7 @@ export fn Track.remove(edit self, id: MarkerId, joined: Limits? = none) fails Re
   }
 
   claim identical(self, Track { ..old self, points: @points, gaps: @gaps })
+  claim if succeeds { @has_retired(id) }
 
   @refuse_during_drag()
   index = @index_of(id) else fail :unknown_marker
@@ -501,6 +509,9 @@ spec fn with_join(gaps: [Limits], index: Int, joined: Limits?) -> [Limits] {
 
   gaps[..index - 1] + [limits] + gaps[index + 1..]
 }
+
+// Whether the counter has passed an id, and no marker has it.
+spec fn Track.has_retired(self, id: MarkerId) -> Bool { Int(id) <= @last_id and @get(id) is none }
 
 // Why a request that names a marker is refused, if it isn't for a gap's limits.
 spec fn Track.busy_or_unknown(self) -> Refusal {
