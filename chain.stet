@@ -90,6 +90,29 @@ pub spec fn is_blocked_by(
     }
 }
 
+// Whether `blocker` is only behind the point at `index` if there's slack before each lock ahead.
+pub spec fn blames_ahead_first(
+  points: [Marker],
+  gaps: [Limits],
+  index: Int,
+  target: Int,
+  blocker: Int,
+) -> Bool {
+  position = points[index].position
+  every lock, point in points {
+    is_passed_over_on_right = position < target and blocker < index < lock
+    is_passed_over_on_left = target < position and lock < index < blocker
+    if point.is_locked and (is_passed_over_on_right or is_passed_over_on_left) {
+      not is_packed(points, gaps, min(index, lock), max(index, lock))
+    }
+  }
+}
+
+// Whether the gaps between the points at `from` and `to` are all at their minimums.
+spec fn is_packed(points: [Marker], gaps: [Limits], from: Int, to: Int) -> Bool {
+  every i in from..to { points[i + 1].position - points[i].position == gaps[i].min }
+}
+
 spec fn is_between(a: Int, middle: Int, b: Int) -> Bool { a <= middle <= b or a >= middle >= b }
 
 // The points after a move. If it fell short, `blocker` is the index of the lock that stopped it.
@@ -102,6 +125,7 @@ pub fn solve(points: [Marker], gaps: [Limits], index: Int, target: Int) -> Solut
   claim (result.blocker is none) == (result.points[index].position == target)
   claim if result.blocker is some(blocker) {
     is_blocked_by(result.points, gaps, index, target, blocker)
+      and blames_ahead_first(result.points, gaps, index, target, blocker)
   }
 
   locks = nearest_locks(points, index)
@@ -112,6 +136,8 @@ pub fn solve(points: [Marker], gaps: [Limits], index: Int, target: Int) -> Solut
   carry_left(edit carried, gaps, index, locks.left)
   proof forced_moves_are_least(points, carried, gaps, index)
   proof if blocker is some(lock) { taut_gaps_block(carried, gaps, index, target, lock) }
+  proof packed_gaps_span(carried, gaps, locks.left, index)
+  proof packed_gaps_span(carried, gaps, index, locks.right)
   Solution { points: carried, blocker }
 }
 
@@ -159,6 +185,12 @@ fn find_landing(
   claim if result.1 is some(blocker) {
     (blocker == locks.left or blocker == locks.right)
       and is_taut(gaps, index, result.0, target, blocker, points[blocker].position)
+  }
+
+  // The lock behind is only blamed if there's slack before the one ahead.
+  claim if result.1 is some(blocker) and blocker != index {
+    ahead = if result.0 < target { locks.right } else { locks.left }
+    blocker == ahead or not is_taut(gaps, index, result.0, target, ahead, points[ahead].position)
   }
 
   Locks { left, right } = locks

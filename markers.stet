@@ -544,7 +544,9 @@ spec fn Outcome.reports(
     and (@stopped_by is none) == (@position == target)
     and if @stopped_by is some(stop) {
       any blocker in 0..after.size {
-        stop.names(after, blocker) and chain.is_blocked_by(after, gaps, index, target, blocker)
+        stop.names(after, blocker)
+          and chain.is_blocked_by(after, gaps, index, target, blocker)
+          and chain.blames_ahead_first(after, gaps, index, target, blocker)
       }
     }
 }
