@@ -6,6 +6,7 @@ pub module
 part proofs/markers
 
 must only panic explicitly
+must terminate
 
 import ./chain
 import ./limits as gap_limits

@@ -23,11 +23,34 @@ pub proof fn markers_are_in_order(track: Track, i: Int, j: Int) {
 // went in between.
 pub fn drag_away_and_back(edit track: Track, id: MarkerId, targets: [Int]) {
   claim if (old track).dragged() is none { succeeds }
-  claim track.markers() == (old track).markers()
+  claim identical(track, old track)
 
   home = track.get(id)?.position else return
   track.begin_drag(id)
   for target in targets { _ = track.drag_to(target) }
   _ = track.drag_to(home)
   _ = track.end_drag()
+}
+
+// Canceling a gesture leaves no trace of it, wherever the pointer went.
+pub fn drag_and_cancel(edit track: Track, id: MarkerId, targets: [Int]) {
+  claim succeeds == ((old track).dragged() is none and (old track).get(id) is not none)
+  claim identical(track, old track)
+
+  track.begin_drag(id)
+  for target in targets { _ = track.drag_to(target) }
+  _ = track.cancel_drag()
+}
+
+// A gesture ends as one move to its last target would, wherever the pointer went before that.
+pub fn drag_ends_as_move_does(track: Track, id: MarkerId, targets: [Int], last: Int) -> Bool {
+  claim if track.dragged() is none and track.get(id) is not none { succeeds and result }
+
+  var dragged = copy track, moved = copy track
+  dragged.begin_drag(id)
+  for target in targets { _ = dragged.drag_to(target) }
+  _ = dragged.drag_to(last)
+  _ = dragged.end_drag()
+  _ = moved.move_to(id, last)
+  dragged.markers() == moved.markers()
 }
