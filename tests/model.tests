@@ -1,4 +1,5 @@
-// Compares a short track with a model that works out each move by trying every layout.
+// Compares a track with a model that works out each move by trying every layout. That takes a short
+// track, but the other edits are compared on a long one too.
 import markers { Gap, Limits, Marker, MarkerId, Outcome, Refusal, Shift, Stop, Track }
 
 const start = -3
@@ -21,7 +22,13 @@ type Step =
 
 type Ending = drop | cancel
 
-type Model { spacing: Limits, markers: List<Marker> = [], gaps: List<Limits> = [Limits {}] }
+type Model {
+  start: Int,
+  end: Int,
+  spacing: Limits,
+  markers: List<Marker> = [],
+  gaps: List<Limits> = [Limits {}],
+}
 
 fn SmallLimits.limits(self) -> Limits {
   Limits { min: @min, max: @slack.map(slack => @min + slack) }
@@ -29,9 +36,9 @@ fn SmallLimits.limits(self) -> Limits {
 
 fn fits(limits: Limits, width: Int) -> Bool { limits.min <= width <= (limits.max else width) }
 
-fn width_of(layout: [Int], gap: Int) -> Int {
-  (if gap == layout.size { end } else { layout[gap] })
-    - (if gap == 0 { start } else { layout[gap - 1] })
+fn Model.width_of(self, layout: [Int], gap: Int) -> Int {
+  (if gap == layout.size { @end } else { layout[gap] })
+    - (if gap == 0 { @start } else { layout[gap - 1] })
 }
 
 fn Model.layout(self) -> List<Int> { @markers.map(marker => marker.position) }
@@ -39,9 +46,9 @@ fn Model.layout(self) -> List<Int> { @markers.map(marker => marker.position) }
 // What's wrong with the model, if anything is.
 fn Model.fault(self) -> Refusal? {
   layout = @layout()
-  if layout.any(position => not start <= position <= end) { return :outside_track }
+  if layout.any(position => not @start <= position <= @end) { return :outside_track }
   for i, limits in @gaps {
-    width = width_of(layout, i)
+    width = @width_of(layout, i)
     if width < limits.min { return :too_narrow(limits) }
     if not fits(limits, width) { return :too_wide(limits) }
   }
@@ -55,9 +62,9 @@ fn Model.layouts(self) -> List<List<Int>> {
   for i, marker in @markers {
     var longer = List<List<Int>>()
     for layout in layouts {
-      for position in start..=end {
+      for position in @start..=@end {
         if marker.is_locked and position != marker.position { continue }
-        if fits(@gaps[i], position - (layout.last() else start)) {
+        if fits(@gaps[i], position - (layout.last() else @start)) {
           longer.push(layout + [position])
         }
       }
@@ -66,7 +73,7 @@ fn Model.layouts(self) -> List<List<Int>> {
     layouts = longer
   }
 
-  layouts.filter(layout => fits(@gaps[@markers.size], width_of(layout, @markers.size)))
+  layouts.filter(layout => fits(@gaps[@markers.size], @width_of(layout, @markers.size)))
 }
 
 // The layout that gets a marker nearest to its target, with the least movement in all.
@@ -90,7 +97,7 @@ fn Model.stopper(self, index: Int, target: Int) -> Stop? {
       if @markers[at].is_locked { return :lock(@markers[at].id) }
       gap = max(at, at + side)
       limit = if side == ahead { some(@gaps[gap].min) } else { @gaps[gap].max }
-      if limit != width_of(layout, gap) { break }
+      if limit != @width_of(layout, gap) { break }
       at += side
     }
   }
@@ -116,6 +123,10 @@ fn Model.settle(edit self, layout: [Int], index: Int, target: Int) -> Outcome {
 // Each edit is made to a copy of the model. The track has to accept it if that's legal, and
 // otherwise say what's wrong with it.
 type Pair { track: Track, model: Model, issued: Set<MarkerId> = Set() }
+
+fn Pair.new(from: Int, to: Int, spacing: Limits) -> Pair {
+  Pair { track: Track.new(from, to, spacing), model: Model { start: from, end: to, spacing } }
+}
 
 fn Pair.insert(edit self, position: Int, before: Limits?, after: Limits?) {
   var refusal: Refusal? = none, edited = copy @model
@@ -179,6 +190,19 @@ fn Pair.drag(edit self, index: Int, targets: [Position], ending: Ending) {
 fn Pair.agree(edit self, refusal: Refusal?, take edited: Model) {
   expect refusal == edited.fault()
   if refusal is none { @model = edited }
+  @compare()
+}
+
+// Reads the track in every way that a user can.
+fn Pair.compare(self) {
+  expect @track.markers() == @model.markers and @track.all_limits() == @model.gaps
+  expect @track.start() == @model.start and @track.end() == @model.end
+  expect @track.dragged() is none
+  for i, marker in @model.markers {
+    expect @track.get(marker.id) == marker
+    expect @track.limits(:before(marker.id)) == @model.gaps[i]
+    expect @track.limits(:after(marker.id)) == @model.gaps[i + 1]
+  }
 }
 
 fn Pair.pick(self, pick: u8) -> (Int, MarkerId)? {
@@ -219,7 +243,7 @@ fn Pair.apply(edit self, step: Step) {
     }
   }
 
-  expect @track.markers() == @model.markers and @track.all_limits() == @model.gaps
+  @compare()
 }
 
 test "a track agrees with the model" (
@@ -227,11 +251,7 @@ test "a track agrees with the model" (
   first: [Position; 4],
   steps: List<Step>,
 ) {
-  var pair = Pair {
-    track: Track.new(start, end, spacing.limits()),
-    model: Model { spacing: spacing.limits() },
-  }
-
+  var pair = Pair.new(start, end, spacing.limits())
   for position in first { pair.apply(:insert(position, none, none)) }
   for step in steps { pair.apply(step) }
 }
@@ -239,7 +259,7 @@ test "a track agrees with the model" (
 test "every move of three markers agrees with the model, whatever their limits and locks" {
   // Each gap starts 2 wide. These let it do anything, only shrink, only grow, or a little of each.
   choices = [Limits {}, Limits { max: 2 }, Limits { min: 2 }, Limits { min: 1, max: 3 }]
-  var pair = Pair { track: Track.new(start, end), model: Model { spacing: Limits {} } }
+  var pair = Pair.new(start, end, Limits {})
   for position in [-1, 1, 3] { pair.insert(position, each(choices), none) }
   pair.set_limits(:after(pair.model.markers[2].id), 3, each(choices))
   for pick in u8(0)..3 {
@@ -252,4 +272,59 @@ test "every move of three markers agrees with the model, whatever their limits a
       trial.apply(:move_to(pick, target))
     }
   }
+}
+
+// Returns 20 markers that are 1,000 apart, as are the boundaries beside them. No two gaps have the
+// same limits, so it shows if any are dropped or swapped. Every third marker is locked.
+fn long_pair() -> Pair {
+  var pair = Pair.new(-10_000, 11_000, Limits { min: 50, max: 900 })
+  for i in 0..20 {
+    before = Limits { min: 100 + i, max: 1_990 + i }
+    pair.insert(-9_000 + 1_000 * i, before, Limits { min: 200 })
+    if i % 3 == 0 { pair.apply(:lock(u8(i))) }
+  }
+
+  expect pair.model.markers.size == 20
+  pair
+}
+
+// A gap of the long track meets the first of these, and the other two are just too tight.
+const long_limits = [Limits { min: 1_000, max: 1_000 }, Limits { min: 1_001 }, Limits { max: 999 }]
+
+test "an insert anywhere on a long track agrees with the model" {
+  pair = long_pair()
+  gap = each(0..=20)
+  given: [Limits?; 3] = [none, Limits {}, Limits { min: 500, max: 500 }]
+  for offset in [-1, 0, 50, 110, 500, 890, 950, 1_000, 1_001] {
+    for before in given {
+      for after in given {
+        var trial = copy pair
+        trial.insert(-10_000 + 1_000 * gap + offset, before, after)
+      }
+    }
+  }
+}
+
+test "a removal anywhere on a long track agrees with the model" {
+  var pair = long_pair()
+  joined: Limits? = each(none, some(Limits { min: 2_000 }), some(Limits { min: 2_001 }))
+  pair.remove(each(0..20), joined)
+}
+
+test "new limits anywhere on a long track agree with the model" {
+  var pair = long_pair()
+  at = each(0..20)
+  id = pair.model.markers[at].id
+  limits = each(long_limits)
+  if each(false, true) {
+    pair.set_limits(:before(id), at, limits)
+  } else {
+    pair.set_limits(:after(id), at + 1, limits)
+  }
+}
+
+test "a lock or an unlock anywhere on a long track agrees with the model" {
+  var pair = long_pair()
+  pick = u8(each(0..20))
+  pair.apply(each(Step.lock(pick), Step.unlock(pick)))
 }
