@@ -69,6 +69,14 @@ test "a refusal says which limit was in the way" {
   expect "{Refusal.too_wide(limits)}" == "a gap would be wider than its maximum of 8"
 }
 
+test "the other refusals say what was wrong" {
+  expect "{Refusal.end_before_start}" == "the track would end before it starts"
+  expect "{Refusal.outside_track}" == "the position is outside the track"
+  expect "{Refusal.unknown_marker}" == "the marker isn't on the track"
+  expect "{Refusal.drag_in_progress}" == "a marker is being dragged"
+  expect "{Refusal.no_drag}" == "no marker is being dragged"
+}
+
 test "a gap can be named from either side" {
   var track = Track.new(0, 100)
   left = track.insert(20)
