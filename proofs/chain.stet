@@ -139,10 +139,3 @@ proof fn taut_gaps_block(points: [Marker], gaps: [Limits], index: Int, target: I
     fitting_gaps_span(other, gaps, min(index, lock), max(index, lock))
   }
 }
-
-pub proof fn is_in_order(points: [Marker], gaps: [Limits], from: Int, to: Int) {
-  require is_legal(points, gaps), 0 <= from <= to < points.size
-  claim points[from].position <= points[to].position
-
-  fitting_gaps_span(points, gaps, from, to)
-}

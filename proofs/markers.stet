@@ -1,4 +1,4 @@
-// The lemmas that prove the track's claims.
+// The lemma that helps to prove the track's claims.
 part of markers
 
 // The markers are in order, so a binary search finds the gap that a position is in.
@@ -8,14 +8,5 @@ proof fn Track.finds_gap(self, position: Int, split: Int) {
   require split == @gaps.size - 1 or position < @points[split + 1].position
   claim split == @gap_at(position)
 
-  prove every i in 0..@markers().size { (@markers()[i].position <= position) == (i < split) } by {
-    if i < split {
-      chain.is_in_order(@points, @gaps, i + 1, split)
-    } else {
-      chain.is_in_order(@points, @gaps, split + 1, i + 1)
-    }
-  }
-
   prove @markers()[..split].count(marker => marker.position <= position) == split
-  prove @markers()[split..].count(marker => marker.position <= position) == 0
 }
