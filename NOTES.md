@@ -19,7 +19,10 @@
 4. Each neighbor moves the least distance that makes my request legal.
 5. Dragging away and back within one gesture restores every marker exactly.
 6. The result names exactly the markers that moved, and the lock or boundary that stopped them.
-7. A request that's refused changes nothing.
+7. A request that's refused changes nothing, and I'm told the true reason.
+8. Outside a gesture, an edit that fits is accepted.
+9. An edit leaves my other markers, locks and limits alone.
+10. The id of a marker that I removed never names another.
 
 ## Other rules
 - A marker may stand on a boundary, and the two boundaries may be at the same coordinate.

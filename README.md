@@ -67,20 +67,39 @@ Only moves push markers. `insert`, `remove` and `set_limits` fail with a `Refusa
 A call takes at most time in proportion to the number of markers. A drag step took 5 µs with 1,000 markers, and 7 ms with a million.
 
 ## What's proved
-For every track and every target:
+These hold for every track, however long, and every request.
+
+Any call:
 - Markers stay in order between the boundaries, and every gap stays within its limits.
 - No call moves a locked marker or a boundary.
+- A refused call changes nothing. Its `Refusal` gives the true reason, and `:too_narrow` and `:too_wide` carry the limits of the first gap that would break them.
+- A removed marker's id never names a marker again.
+- Every call ends. None overflows or indexes out of range, apart from the counter for ids.
+
+Moves and gestures:
 - A marker reaches its target if any legal layout allows it, and otherwise the nearest point that one does.
 - No legal layout that puts it there moves any neighbor less. In a gesture, that's measured from where the gesture began.
-- Dragging away and back within one gesture restores every marker exactly, and so does canceling.
-- `moved` lists exactly the markers that moved. `stopped_by` is there exactly when the marker fell short, and names a lock or boundary that would have stopped it there by itself.
-- A move, a lock or an unlock is refused only for an unknown marker or during a gesture, and `drag_to` only outside one.
-- A refused call changes nothing.
-- No call on a track overflows or indexes out of range, apart from the counter for ids, which is checked at run time.
+- Dragging away and back within one gesture restores the track exactly, and so does canceling. A gesture leaves the markers where one move to its last target would.
+- `moved` lists exactly the markers that moved. `stopped_by` is there exactly when the marker fell short, and names a lock or boundary that would have stopped it there by itself. One behind the marker is named only if there's still slack before each one ahead.
+- A move changes no lock and no limits.
+- `move_to` and `begin_drag` are refused only for an unknown marker or during a gesture, and `drag_to`, `end_drag` and `cancel_drag` only outside one.
+
+Edits:
+- Outside a gesture, `insert`, `remove` and `set_limits` are accepted exactly when any marker that they name is on the track, and every gap would be within its limits afterward. For `insert`, that's with the new marker after any others at its position.
+- They move no marker and change no lock. The gaps that they split, join or name get the limits described above, and every other gap keeps its own.
+- `lock` and `unlock` are refused only for an unknown marker or during a gesture, and change nothing but that marker's lock.
+- `get` and `limits` read the marker or gap that they're asked for, and `Limits.checked` accepts exactly the valid limits.
+
+The proofs stop at the package's Stet calls. They don't cover the code that passes values to and from other languages, or time and memory.
+
+## What's checked at run time
+- That a `Limits` has no negative `min`, and no `max` below it.
+- That the counter for ids doesn't overflow, which would take 2^56 inserts.
 
 ## What's only tested
-- That `insert`, `remove` and `set_limits` accept every legal request, which limits the gaps have afterward, and which reason a refusal gives.
-- Which of two locks is named when both stop a marker at once.
-- That a removed marker's id is never used again.
+- The wording of a refusal's message, and the demo.
+- Calls from Python, including a drag of 200,000 markers. Other languages haven't been tried.
 
-Tests compare the package with a model that tries every layout of a short track, and drag 200,000 markers from Python. Other languages haven't been tried.
+The times above were measured by hand, and no test checks them.
+
+In case a claim shares a mistake with the code, tests also compare the package with a separate model. For moves it tries every layout of a short track, and edits are tried at every place on a track of 20 markers too.
