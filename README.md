@@ -74,7 +74,7 @@ Any call:
 - No call moves a locked marker or a boundary.
 - A refused call changes nothing. Its `Refusal` gives the true reason, and `:too_narrow` and `:too_wide` carry the limits of the first gap that would break them.
 - A removed marker's id never names a marker again.
-- Every call ends. None overflows or indexes out of range, apart from the counter for ids.
+- Every call ends, and none panics until a track runs out of ids, after 2^56 inserts.
 
 Moves and gestures:
 - A marker reaches its target if any legal layout allows it, and otherwise the nearest point that one does.
@@ -94,7 +94,7 @@ The proofs stop at the package's Stet calls. They don't cover the code that pass
 
 ## What's checked at run time
 - That a `Limits` has no negative `min`, and no `max` below it.
-- That the counter for ids doesn't overflow, which would take 2^56 inserts.
+- That a track hasn't run out of ids.
 
 ## What's only tested
 - The wording of a refusal's message, and the demo.

@@ -112,7 +112,9 @@ export fn Track.new(start: Int, end: Int, spacing: Limits = Limits {}) -> Track 
     result.markers().is_empty() and result.all_limits() == [Limits {}]
   }
 
-  claim if succeeds { result.spacing == spacing and result.drag is none }
+  claim if succeeds {
+    result.spacing == spacing and result.last_id == 0 and result.drag is none
+  }
 
   if end < start { fail :end_before_start }
   Track { points: [boundary(start), boundary(end)], gaps: [Limits {}], spacing, last_id: 0 }
@@ -171,6 +173,7 @@ export fn Track.insert(
   }
 
   claim @spacing == old @spacing and @drag == old @drag
+  claim if succeeds { @last_id == old @last_id + 1 }
 
   @refuse_during_drag()
   if not @start() <= position <= @end() { fail :outside_track }
@@ -183,12 +186,19 @@ export fn Track.insert(
   check_gap(@points[split].position, position, limits_before)
   check_gap(position, @points[split + 1].position, limits_after)
 
-  @last_id += 1
+  @last_id = Size.of(@last_id + 1) else out_of_ids(@last_id)
   id = MarkerId(@last_id)
   @points.insert(split + 1, Marker { id, position, is_locked: false })
   @gaps[split] = limits_before
   @gaps.insert(split + 1, limits_after)
   id
+}
+
+// This is the package's only panic.
+internal fn out_of_ids(inserts: Size) -> never {
+  proved require inserts == 1 << 56
+
+  panic("the track has run out of ids, after {inserts} inserts")
 }
 
 // Removes a marker, even a locked one. It moves no others, and its id is never used again.

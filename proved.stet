@@ -1,6 +1,6 @@
 // Laws of the package, in the terms that a user of the package sees. This file is only
 // here for its proofs, and can't be imported.
-import ./markers { MarkerId, Track }
+import ./markers { Gap, Limits, MarkerId, Refusal, Track }
 
 // On any track, each gap that a user can see is within the limits that they can see.
 pub proof fn gaps_are_within_limits(track: Track) {
@@ -53,4 +53,49 @@ pub fn drag_ends_as_move_does(track: Track, id: MarkerId, targets: [Int], last: 
   _ = dragged.end_drag()
   _ = moved.move_to(id, last)
   dragged.markers() == moved.markers()
+}
+
+// One case for each call that the package exports, with any arguments.
+pub type Call =
+  | new(Int, Int, Limits)
+  | insert(Int, Limits?, Limits?)
+  | remove(MarkerId, Limits?)
+  | set_limits(Gap, Limits)
+  | lock(MarkerId)
+  | unlock(MarkerId)
+  | move_to(MarkerId, Int)
+  | begin_drag(MarkerId)
+  | drag_to(Int)
+  | end_drag
+  | cancel_drag
+  | get(MarkerId)
+  | limits(Gap)
+  | read_all
+  | check_limits(Int, Int?)
+  | explain(Refusal)
+
+// Every call is answered or refused. The other claims say nothing about a call that panics. This
+// one is made from outside, so that a `require` on an export can't narrow it.
+pub fn no_call_panics(edit track: Track, call: Call) {
+  claim never panics except [markers.out_of_ids]
+
+  match call {
+    :new(start, end, spacing) => _ = Track.new(start, end, spacing)
+    :insert(position, before, after) => _ = track.insert(position, before, after)
+    :remove(id, joined) => track.remove(id, joined)
+    :set_limits(gap, limits) => track.set_limits(gap, limits)
+    :lock(id) => track.lock(id)
+    :unlock(id) => track.unlock(id)
+    :move_to(id, target) => _ = track.move_to(id, target)
+    :begin_drag(id) => track.begin_drag(id)
+    :drag_to(target) => _ = track.drag_to(target)
+    :end_drag => _ = track.end_drag()
+    :cancel_drag => _ = track.cancel_drag()
+    :get(id) => _ = track.get(id)
+    :limits(gap) => _ = track.limits(gap)
+    :read_all =>
+      _ = (track.start(), track.end(), track.markers(), track.all_limits(), track.dragged())
+    :check_limits(min, max) => _ = Limits.checked(min, max)
+    :explain(refusal) => _ = "{refusal}"
+  }
 }
