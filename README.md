@@ -97,6 +97,7 @@ The proofs stop at the package's Stet calls. They don't cover the code that pass
 - That a track hasn't run out of ids.
 
 ## What's only tested
+- That `spacing` has no limits by default.
 - The wording of a refusal's message, and the demo.
 - Calls from Python, including a drag of 200,000 markers. Other languages haven't been tried.
 

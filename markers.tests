@@ -8,6 +8,12 @@ test "a track can't end before it starts" {
   expect Track.new(1, 1).markers().is_empty()
 }
 
+test "by default, a gap between markers has no limits" {
+  var track = Track.new(0, 100)
+  for position in [20, 40] { _ = track.insert(position) }
+  expect track.limits(:after(track.markers()[0].id)) == Limits { min: 0, max: none }
+}
+
 test "markers are kept in order, whatever order they're inserted in" {
   var track = Track.new(-50, 50)
   ids = [50, -50, 7].map(position => track.insert(position))
