@@ -38,7 +38,7 @@ demo/main.stet drags a pane divider, and draws each step:
     [......a...b.............c.............D......] drag b to 0: moved a, b, c; stopped by the lock on d
     [........a........b.........c..........D......] drag b to 17: moved a, b, c
 
-For Python, build a wheel with `stet build --lib python -o dist/python`. hosts/python/test_markers.py shows the same calls there.
+For Python, build a wheel with `stet build --lib python -o dist/python`. hosts/python/test_markers.py shows the same calls there. A shift's `from` is spelled `from_`. Only `too_narrow` and `too_wide` can be named in an `except`, so for other refusals catch `Refusal` and compare it, as in `error == Refusal.no_drag`.
 
 ## Calls
 | Call | What it does |
@@ -99,7 +99,7 @@ The proofs stop at the package's Stet calls. They don't cover the code that pass
 ## What's only tested
 - That `spacing` has no limits by default.
 - The wording of a refusal's message, and the demo.
-- Calls from Python, including a drag of 200,000 markers. Other languages haven't been tried.
+- Calls from Python, including a drag of 200,000 markers, and threads that share a track. Other languages haven't been tried.
 
 The times above were measured by hand, and no test checks them.
 

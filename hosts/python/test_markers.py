@@ -1,4 +1,6 @@
+import random
 import unittest
+from concurrent.futures import ThreadPoolExecutor
 
 from stet_markers import Gap, InvalidArgument, Limits, Refusal, Stop, Track
 
@@ -25,6 +27,34 @@ class TrackTest(unittest.TestCase):
             with self.assertRaises(InvalidArgument):
                 track.set_limits(Gap.after(red), Limits(min=-1))
             self.assertEqual(positions(track), [20])
+
+    def test_a_refusal_without_limits_is_told_by_comparing_it(self):
+        with Track(0, 100) as track:
+            with self.assertRaises(Refusal) as caught:
+                track.end_drag()
+            self.assertEqual(caught.exception, Refusal.no_drag)
+
+    def test_a_shift_says_where_its_marker_was(self):
+        with Track(0, 100) as track:
+            [shift] = track.move_to(track.insert(20), 30).moved
+            self.assertEqual((shift.from_, shift.to), (20, 30))
+
+    def test_threads_can_share_a_track(self):
+        with Track(0, 1000, Limits(min=5, max=50)) as track:
+            ids = [track.insert(at) for at in range(20, 600, 20)]
+            track.lock(ids[9])
+
+            def move_at_random(seed):
+                rng = random.Random(seed)
+                for _ in range(5000):
+                    track.move_to(rng.choice(ids), rng.randint(0, 1000))
+                    layout = positions(track)
+                    self.assertEqual(layout[9], 200)
+                    for left, right in zip(layout, layout[1:]):
+                        self.assertTrue(5 <= right - left <= 50, layout)
+
+            with ThreadPoolExecutor(4) as pool:
+                list(pool.map(move_at_random, range(4)))
 
     def test_a_drag_pushes_and_restores_a_long_track(self):
         count = 200_000
