@@ -62,9 +62,11 @@ Only moves push markers. `insert`, `remove` and `set_limits` fail with a `Refusa
 - Both halves of a split gap keep its limits. But a boundary's limits stay at the boundary, and the half between two markers gets `spacing`.
 - A joined gap keeps the limits of the half that touched a boundary, or else of the earlier half. Removing the only marker leaves no limits.
 
+Use an id only with the track that it came from. Every track numbers its markers from 1, so another track's id usually isn't refused, and names the wrong marker. Likewise, if you undo by going back to a copy of a track, forget the ids that were made since, as they'll be given out again.
+
 `Limits { min, max }` are inclusive, and either can be left out. A negative `min`, or a `max` below it, is a caller's bug and panics, so pass numbers that a user typed through `Limits.checked(min, max)`, which returns none for those.
 
-A call takes at most time in proportion to the number of markers. A drag step took 5 µs with 1,000 markers, and 7 ms with a million.
+A call takes at most time in proportion to the number of markers. A drag step took 5 µs with 1,000 markers, and 7 ms with a million. Finding a marker by its id takes a search, so a call for each marker adds up: setting every gap's limits took 0.04 s with 10,000 markers, and 19 s with 200,000. To load a long track quickly, insert its markers from the start, and pass their limits to `insert`.
 
 ## What's proved
 These hold for every track, however long, and every request.
@@ -73,7 +75,7 @@ Any call:
 - Markers stay in order between the boundaries, and every gap stays within its limits.
 - No call moves a locked marker or a boundary.
 - A refused call changes nothing. Its `Refusal` gives the true reason, and `:too_narrow` and `:too_wide` carry the limits of the first gap that would break them.
-- A removed marker's id never names a marker again.
+- A removed marker's id never names a marker on that track again.
 - Every call ends, and none panics until a track runs out of ids, after 2^56 inserts.
 
 Moves and gestures:
@@ -99,7 +101,7 @@ The proofs stop at the package's Stet calls. They don't cover the code that pass
 ## What's only tested
 - That `spacing` has no limits by default.
 - The wording of a refusal's message, and the demo.
-- Calls from Python, including a drag of 200,000 markers, and threads that share a track. Other languages haven't been tried.
+- Calls from Python, including a drag of 200,000 markers, and threads that share a track. C, Go, Rust, JavaScript and Wasm have only been tried by hand.
 
 The times above were measured by hand, and no test checks them.
 
