@@ -34,7 +34,7 @@
 8. Outside a gesture, an edit that fits is accepted.
 9. An edit leaves my other markers, locks and limits alone.
 10. The id of a marker that I removed never names another on that track.
-11. Every request is answered or refused, and never crashes my program.
+11. A request with valid limits is answered or refused, and never crashes my program.
 
 ## Other rules
 - A marker may stand on a boundary, and the two boundaries may be at the same coordinate.
