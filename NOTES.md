@@ -1,49 +1,48 @@
 # Notes
 
 ## Open questions about the spec
-- **Should inserting a marker or tightening a gap push the neighbors?** The spec only has moves push
-  them, and a tightened gap has no obvious side to give way. So such an edit is refused if it
-  doesn't fit where the markers stand. The order of inserts can then matter: with a maximum spacing
-  of 20, markers at 35, 50 and 65 are accepted in that order, but 65 is refused before 50 is there.
-- **Is the space between a boundary and its nearest marker a gap?** Here it is, so that an outer
-  pane can have limits too. It has none until the user sets some.
-- **Which limits apply when a new marker splits a gap?** Both halves keep the gap's limits, unless
-  the caller gives others. But where a gap at a boundary is split, the half that lies between two
-  markers gets the track's spacing. So two markers that could be at most 30 apart can be 60 apart
-  once there's one between them. The halves could instead share out the limits.
-- **Can a marker be removed?** The spec doesn't say. Here it can, even if it's locked, since a lock
-  only stops movement. The joined gap keeps one half's limits, and the other half's are dropped
-  without warning. The alternative is to add the two together.
-- **Should a track refuse another track's id?** Here it can't tell, since each numbers its markers
-  from 1. A program that mixes up two tracks' ids moves or removes the wrong marker, without
-  warning. To refuse them, `Track.new` would need a tag from its caller, or permission to use
-  random numbers.
-- **How many markers should a track hold?** The spec gives no size. Here a call may look at every
-  marker, so editing each one in turn is slow beyond some tens of thousands (README.md has the
-  times). An index by id would speed up `get`, `lock` and `set_limits`, but each insert and removal
-  would have to update it.
+None.
 
 ## Rules that must always hold
 1. My markers stay in order between the boundaries, and every gap stays within its limits.
 2. A marker that I locked never moves.
-3. A marker goes where I ask, or else to the farthest legal point on the way there.
+3. A marker or boundary goes where I ask, or else to the nearest legal point.
 4. Each neighbor moves the least distance that makes my request legal.
-5. Dragging away and back within one gesture restores every marker exactly.
+5. Dragging a marker or boundary away and back within one gesture, or canceling, restores the whole
+   track exactly.
 6. The result names exactly the markers that moved, and the lock or boundary that stopped them.
 7. A request that's refused changes nothing, and I'm told the true reason.
-8. Outside a gesture, an edit that fits is accepted.
-9. An edit leaves my other markers, locks and limits alone.
+8. Outside a gesture, an edit that fits is accepted. Making room is refused for its limits only when
+   no legal layout exists.
+9. An edit leaves my other locks and limits alone. Plain inserts, plain changes of limits and
+   removals never push my markers.
 10. The id of a marker that I removed never names another on that track.
 11. A request with valid limits is answered or refused, and never crashes my program.
+12. A boundary moves only when I move or drag that boundary.
+13. If a plain edit would be accepted, making room leaves the track just as that edit would.
+14. There's one gesture at a time, and during it every other change is refused.
 
 ## Other rules
+- The space beside a boundary is a gap. It has no limits until the user sets some.
+- Both halves of a split gap keep its limits, unless the caller gives others. But where a gap at a
+  boundary is split, the half that lies between two markers gets the track's spacing.
+- A marker can be removed even if it's locked. Unless the caller gives others, the joined gap keeps
+  one half's limits (README.md says which), and the other half's are dropped.
+- An id belongs to its own track, and keeping tracks' ids apart is the caller's job. Ids carry no
+  tag, and README.md warns of it.
+- Tens of thousands of markers are enough, so a call may look at every marker.
 - A marker may stand on a boundary, and the two boundaries may be at the same coordinate.
 - Markers may share a coordinate where the gap's minimum is 0. A new one goes after those that are
-  already there.
+  already there. Making room never tries another place in the order, even if there's room there.
 - A marker that's moved or dragged while it's locked isn't refused. It stays put, and is named as
   the lock that stopped it.
+- When room is made for a gap's limits, the marker that names the gap stays still if any legal
+  layout allows that, and otherwise moves the least that it can. If it's locked, the gap's far side
+  still gives way, and it counts as the nearest lock on its own side.
 - If there are several reasons to refuse a request, a gesture comes first, then an unknown marker or
-  a position outside the track, and then the first gap from the start that would break its limits.
-  That refusal carries the limits that the gap would have had.
+  a position outside the track, and then the limits. A plain edit's refusal carries the limits of
+  the first gap from the start that would break them. One for making room carries the nearest lock
+  or boundary on each side of the gap, the earlier one first.
 - If the lock or boundary ahead and the one behind stop a marker at the same point, the one ahead is
-  named. A marker that lands exactly on its target wasn't stopped, even if it could go no farther.
+  named. If a lock and the other boundary stop a boundary at the same point, the lock is named.
+  Whatever lands exactly on its target wasn't stopped, even if it could go no farther.
