@@ -1,7 +1,8 @@
 // The geometry of a track. A chain is a list of points, whose first and last are the boundaries,
 // and a list of limits, where gaps[i] applies between points[i] and points[i + 1].
 //
-// The boundaries are kept as locked markers, so that the ends of a chain need no special cases.
+// The boundaries are kept as locked markers, so that they stop other points just as locks do. But a
+// boundary moves if it's the point that's asked to.
 part proofs/chain
 
 import ./limits { Limits }
@@ -20,12 +21,23 @@ pub spec fn is_legal(points: [Marker], gaps: [Limits]) -> Bool {
     and every i, gap in gaps { gap.allows(points[i + 1].position - points[i].position) }
 }
 
-// Whether `after` is a legal way to place the same markers, with the locked ones left alone.
-pub spec fn is_rearrangement(before: [Marker], after: [Marker], gaps: [Limits]) -> Bool {
+// Whether the point at `i` has to stay still when the one at `index` is asked to move.
+spec fn is_fixed(points: [Marker], i: Int, index: Int) -> Bool {
+  if i == 0 or i == points.size - 1 { i != index } else { points[i].is_locked }
+}
+
+// Whether `after` is a legal way to place the same points. It leaves the locked markers alone, and
+// the boundaries too, unless one is the point at `index`.
+pub spec fn is_rearrangement(
+  before: [Marker],
+  after: [Marker],
+  gaps: [Limits],
+  index: Int,
+) -> Bool {
   is_legal(after, gaps) and after.size == before.size and every i, point in before {
     after[i].id == point.id
       and after[i].is_locked == point.is_locked
-      and if point.is_locked { after[i].position == point.position }
+      and if is_fixed(before, i, index) { after[i].position == point.position }
   }
 }
 
@@ -37,7 +49,7 @@ pub spec fn is_best_move(
   index: Int,
   target: Int,
 ) -> Bool {
-  is_rearrangement(before, after, gaps)
+  is_rearrangement(before, after, gaps, index)
     and goes_farthest(before, after, gaps, index, target)
     and moves_least(before, after, gaps, index)
 }
@@ -51,7 +63,7 @@ spec fn goes_farthest(
   target: Int,
 ) -> Bool {
   every other: List<Marker> {
-    if is_rearrangement(before, other, gaps) {
+    if is_rearrangement(before, other, gaps, index) {
       is_between(other[index].position, after[index].position, target)
     }
   }
@@ -79,9 +91,9 @@ pub spec fn is_blocked_by(
   blocker: Int,
 ) -> Bool {
   0 <= blocker < points.size
-    and points[blocker].is_locked
+    and is_fixed(points, blocker, index)
     and (every i in min(index, blocker)..=max(index, blocker) {
-      i == blocker or not points[i].is_locked
+      i == blocker or not is_fixed(points, i, index)
     })
     and every other: List<Marker> {
       if is_legal(other, gaps) and other[blocker].position == points[blocker].position {
@@ -128,8 +140,14 @@ pub fn solve(points: [Marker], gaps: [Limits], index: Int, target: Int) -> Solut
       and blames_ahead_first(result.points, gaps, index, target, blocker)
   }
 
-  locks = nearest_locks(points, index)
-  (position, blocker) = find_landing(points, gaps, index, locks, target)
+  // A boundary isn't held by its own lock, so the search starts from the point beside it.
+  locks = nearest_locks(points, min(index, gaps.size - 1), max(index, 1))
+  (position, blocker) = if index == 0 or index == gaps.size {
+    find_boundary_landing(points, gaps, index, locks, target)
+  } else {
+    find_landing(points, gaps, index, locks, target)
+  }
+
   var carried = copy points
   carried[index].position = position
   carry_right(edit carried, gaps, index, locks.right)
@@ -141,17 +159,17 @@ pub fn solve(points: [Marker], gaps: [Limits], index: Int, target: Int) -> Solut
   Solution { points: carried, blocker }
 }
 
-// The indexes of the nearest locked point on each side of a point. Nothing beyond them can move. If
-// the point is locked itself, both are its own index.
+// The indexes of the nearest locked point on each side of a change. Nothing beyond them can move.
 data Locks { left: Int, right: Int }
 
-fn nearest_locks(points: [Marker], index: Int) -> Locks {
-  proved require 0 <= index < points.size
+// Looks left from the point at `from` and right from the one at `to`, starting with those two.
+fn nearest_locks(points: [Marker], from: Int, to: Int) -> Locks {
+  proved require 0 <= from <= to < points.size
     and points[0].is_locked
     and points[points.size - 1].is_locked
-  claim are_nearest(points, index, result)
+  claim are_nearest(points, from, to, result)
 
-  var left = index, right = index
+  var left = from, right = to
   while not points[left].is_locked {
     decreases left
 
@@ -178,7 +196,7 @@ fn find_landing(
   locks: Locks,
   target: Int,
 ) -> (Int, Int?) {
-  proved require is_legal(points, gaps) and are_nearest(points, index, locks)
+  proved require is_legal(points, gaps) and are_nearest(points, index, index, locks)
   claim can_span(gaps, locks.left, index, result.0 - points[locks.left].position)
   claim can_span(gaps, index, locks.right, points[locks.right].position - result.0)
   claim (result.1 is none) == (result.0 == target)
@@ -208,6 +226,30 @@ fn find_landing(
     if pulled > target { return (Int(pulled), right) }
   }
 
+  (target, none)
+}
+
+// Like `find_landing`, for a boundary. It's one of `locks` itself, so only the other can stop it.
+fn find_boundary_landing(
+  points: [Marker],
+  gaps: [Limits],
+  index: Int,
+  locks: Locks,
+  target: Int,
+) -> (Int, Int?) {
+  proved require is_legal(points, gaps) and 0 <= locks.left < locks.right < points.size
+
+  Locks { left, right } = locks
+  narrowest = narrowest_span(gaps[left..right])
+  widest = widest_span(gaps[left..right])
+  (lock, low, high) = if index == left {
+    (right, points[right].position - widest, points[right].position - narrowest)
+  } else {
+    (left, points[left].position + narrowest, points[left].position + widest)
+  }
+
+  if target < low { return (Int(low), lock) }
+  if target > high { return (Int(high), lock) }
   (target, none)
 }
 

@@ -18,19 +18,22 @@ pub type MarkerId = chain.MarkerId
 // The gap on one side of a marker. It reaches to the next marker, or else to the boundary.
 pub type Gap = before(MarkerId) | after(MarkerId)
 
+// One of a track's two ends.
+pub type Boundary = start | end
+
 // A marker's change of position.
 pub data Shift { id: MarkerId, from: Int, to: Int }
 
-// What kept a marker from its target: a locked marker, which may be itself, or a boundary.
+// What kept a move from its target: a locked marker, which may be the one asked for, or a boundary.
 pub type Stop = lock(MarkerId) | start | end
 
 // What a move did.
 pub data Outcome {
-  // Where the marker is now.
+  // Where the marker or boundary is now.
   position: Int,
   // Every marker whose position changed, in order from the start.
   moved: List<Shift>,
-  // This is none if the marker reached its target.
+  // This is none if the marker or boundary reached its target.
   stopped_by: Stop?,
 }
 
@@ -76,7 +79,7 @@ pub type Track {
   claim if @drag is some(drag) {
     0 < drag.index < @gaps.size
       and chain.is_legal(drag.origin, @gaps)
-      and chain.is_rearrangement(drag.origin, @points, @gaps)
+      and chain.is_rearrangement(drag.origin, @points, @gaps, drag.index)
   }
 
   // No two markers share an id.
@@ -92,15 +95,18 @@ pub type Track {
     }
   }
 
-  // No call moves a boundary or a locked marker.
+  // No call moves a locked marker.
   claim every pub method {
-    @start() == (old self).start()
-      and @end() == (old self).end()
-      and every was in (old self).markers() {
-        every now in @markers() {
-          if was.is_locked and now.id == was.id { now.position == was.position }
-        }
+    every was in (old self).markers() {
+      every now in @markers() {
+        if was.is_locked and now.id == was.id { now.position == was.position }
       }
+    }
+  }
+
+  // A boundary only moves when it's asked to.
+  claim every pub method except [move_boundary] {
+    @start() == (old self).start() and @end() == (old self).end()
   }
 
 // Makes an empty track from `start` to `end`, inclusive. `spacing` gives the limits that gaps
@@ -117,10 +123,10 @@ export fn Track.new(start: Int, end: Int, spacing: Limits = Limits {}) -> Track 
   }
 
   if end < start { fail :end_before_start }
-  Track { points: [boundary(start), boundary(end)], gaps: [Limits {}], spacing, last_id: 0 }
+  Track { points: [boundary_at(start), boundary_at(end)], gaps: [Limits {}], spacing, last_id: 0 }
 }
 
-fn boundary(position: Int) -> Marker { Marker { id: boundary_id, position, is_locked: true } }
+fn boundary_at(position: Int) -> Marker { Marker { id: boundary_id, position, is_locked: true } }
 
 export fn Track.start(self) -> Int { @points[0].position }
 export fn Track.end(self) -> Int { @points[@gaps.size].position }
@@ -318,7 +324,36 @@ export fn Track.move_to(edit self, id: MarkerId, target: Int) -> Outcome fails R
   }
 
   @refuse_during_drag()
-  index = @index_of(id) else fail :unknown_marker
+  @move_point(@index_of(id) else fail :unknown_marker, target)
+}
+
+// Moves a boundary, inward or outward, as near to `target` as it can legally get. It pushes or
+// pulls markers only as far as it must. The other boundary stays, and the two may meet.
+export fn Track.move_boundary(edit self, boundary: Boundary, target: Int) -> Outcome fails Refusal {
+  spec index = (old self).boundary_index(boundary)
+
+  claim if old @drag is none { succeeds } else { fails :drag_in_progress }
+  claim if fails { identical(self, old self) }
+  claim identical(self, Track { ..old self, points: @points })
+  claim if succeeds {
+    chain.is_best_move(old @points, @points, @gaps, index, target)
+      and result.reports(old @points, @points, @gaps, index, target)
+  }
+
+  claim if succeeds {
+    match boundary {
+      :start => @start() == result.position and @end() == (old self).end()
+      :end => @end() == result.position and @start() == (old self).start()
+    }
+  }
+
+  @refuse_during_drag()
+  @move_point(@boundary_index(boundary), target)
+}
+
+fn Track.move_point(edit self, index: Int, target: Int) -> Outcome {
+  proved require @drag is none and 0 <= index < @points.size
+
   solution = chain.solve(@points, @gaps, index, target)
   outcome = describe(@points, solution, index)
   @points = take solution.points
@@ -421,12 +456,14 @@ fn stop_at(points: [Marker], index: Int) -> Stop {
   }
 }
 
+// The markers that moved between two layouts. That leaves out the boundaries.
 fn shifts(before: [Marker], after: [Marker]) -> List<Shift> {
   proved require before.size == after.size
   claim result == changes(before, after)
 
   var moved = List<Shift>()
-  for i, point in before {
+  for i in 1..before.size - 1 {
+    point = before[i]
     if after[i].position != point.position {
       moved.push(Shift { id: point.id, from: point.position, to: after[i].position })
     }
@@ -441,6 +478,14 @@ fn Track.index_of(self, id: MarkerId) -> Int? {
   claim if result is some(index) { 0 < index < @gaps.size and @points[index].id == id }
 
   1 + try @markers().find_where(marker => marker.id == id)
+}
+
+// Where a boundary is in `points`.
+fn Track.boundary_index(self, boundary: Boundary) -> Int {
+  match boundary {
+    :start => 0
+    :end => @gaps.size
+  }
 }
 
 // Where a gap is in `gaps`.
@@ -570,10 +615,11 @@ spec fn Stop.names(self, points: [Marker], index: Int) -> Bool {
   }
 }
 
-// One shift for each marker whose position differs, in order.
+// One shift for each marker whose position differs, in order. The first and last of `before` are
+// left out, as they're the boundaries.
 spec fn changes(before: [Marker], after: [Marker]) -> [Shift] {
-  if before.is_empty() or after.size < before.size { return [] }
-  last = before.size - 1
+  if before.size <= 2 or after.size < before.size { return [] }
+  last = before.size - 2
   shift = Shift { id: before[last].id, from: before[last].position, to: after[last].position }
-  changes(before[..last], after) + if shift.from == shift.to { [] } else { [shift] }
+  changes(before[..last + 1], after) + if shift.from == shift.to { [] } else { [shift] }
 }

@@ -233,6 +233,7 @@ test "nothing else can change the track during a drag" {
   expect track.lock(ids[1]) fails :drag_in_progress
   expect track.unlock(ids[1]) fails :drag_in_progress
   expect track.move_to(ids[1], 50) fails :drag_in_progress
+  expect track.move_boundary(each(Boundary.all), 50) fails :drag_in_progress
   expect track.begin_drag(ids[1]) fails :drag_in_progress
   expect track == before and track.dragged() == ids[0]
 }
@@ -276,4 +277,59 @@ test "a removed marker's id names nothing, even after another takes its place" {
   expect track.lock(gone) fails :unknown_marker
   expect track.move_to(gone, 40) fails :unknown_marker
   expect track.begin_drag(gone) fails :unknown_marker
+}
+
+// Returns a track from 0 to 100 with markers at 30, 45 and 80, which have to be at least 10 apart.
+fn three_markers() -> (Track, MarkerId, MarkerId, MarkerId) {
+  var track = Track.new(0, 100, apart)
+  ids = [30, 45, 80].map(position => track.insert(position))
+  (track, ids[0], ids[1], ids[2])
+}
+
+fn went(id: MarkerId, from: Int, to: Int) -> Shift { Shift { id, from, to } }
+
+test "a boundary pushes markers up to the other boundary, and leaves them there" {
+  var (track, a, b, c) = three_markers()
+  expect track.move_boundary(:end, 50)
+    == Outcome { position: 50, moved: [went(b, 45, 40), went(c, 80, 50)], stopped_by: none }
+  expect track.move_boundary(:end, -5) == Outcome {
+    position: 20,
+    moved: [went(a, 30, 0), went(b, 40, 10), went(c, 50, 20)],
+    stopped_by: :start,
+  }
+
+  expect track.move_boundary(:end, 100) == Outcome { position: 100, moved: [], stopped_by: none }
+  expect track.start() == 0 and track.positions() == [0, 10, 20] and track.end() == 100
+}
+
+test "a boundary that moves outward pulls markers until a lock holds it" {
+  var (track, a, b, _) = three_markers()
+  track.set_limits(:before(a), Limits { max: 30 })
+  track.set_limits(:after(a), Limits { min: 10, max: 20 })
+  track.lock(b)
+  expect track.move_boundary(:start, -50)
+    == Outcome { position: -5, moved: [went(a, 30, 25)], stopped_by: :lock(b) }
+}
+
+test "the boundaries may meet, but never cross" {
+  var track = Track.new(0, 100)
+  expect track.move_boundary(:start, 150) == Outcome { position: 100, moved: [], stopped_by: :end }
+  expect track.start() == 100 and track.end() == 100
+}
+
+test "when a lock and the other boundary stop a boundary at once, the lock is named" {
+  var (track, ids) = track_with([100])
+  track.lock(ids[0])
+  expect track.move_boundary(:start, 150).stopped_by == :lock(ids[0])
+}
+
+test "a boundary can cross the whole range of an Int" {
+  low = Int.min_value()
+  high = Int.max_value()
+  var track = Track.new(low, low)
+  id = track.insert(low, after: Limits { max: high })
+  expect track.move_boundary(:end, high)
+    == Outcome { position: high, moved: [went(id, low, 0)], stopped_by: none }
+  expect track.move_boundary(:start, high)
+    == Outcome { position: high, moved: [went(id, 0, high)], stopped_by: none }
 }

@@ -1,6 +1,6 @@
 // Laws of the package, in the terms that a user of the package sees. This file is only
 // here for its proofs, and can't be imported.
-import ./markers { Gap, Limits, MarkerId, Refusal, Track }
+import ./markers { Boundary, Gap, Limits, MarkerId, Refusal, Track }
 
 // On any track, each gap that a user can see is within the limits that they can see.
 pub proof fn gaps_are_within_limits(track: Track) {
@@ -64,6 +64,7 @@ pub type Call =
   | lock(MarkerId)
   | unlock(MarkerId)
   | move_to(MarkerId, Int)
+  | move_boundary(Boundary, Int)
   | begin_drag(MarkerId)
   | drag_to(Int)
   | end_drag
@@ -87,6 +88,7 @@ pub fn no_call_panics(edit track: Track, call: Call) {
     :lock(id) => track.lock(id)
     :unlock(id) => track.unlock(id)
     :move_to(id, target) => _ = track.move_to(id, target)
+    :move_boundary(boundary, target) => _ = track.move_boundary(boundary, target)
     :begin_drag(id) => track.begin_drag(id)
     :drag_to(target) => _ = track.drag_to(target)
     :end_drag => _ = track.end_drag()

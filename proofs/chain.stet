@@ -1,12 +1,12 @@
 // The terms and lemmas that prove the solver's claims.
 part of chain
 
-spec fn are_nearest(points: [Marker], index: Int, locks: Locks) -> Bool {
-  0 <= locks.left <= index <= locks.right < points.size
+spec fn are_nearest(points: [Marker], from: Int, to: Int, locks: Locks) -> Bool {
+  0 <= locks.left <= from <= to <= locks.right < points.size
     and points[locks.left].is_locked
     and points[locks.right].is_locked
-    and (every i in locks.left + 1..index + 1 { not points[i].is_locked })
-    and every i in index..locks.right { not points[i].is_locked }
+    and (every i in locks.left + 1..from + 1 { not points[i].is_locked })
+    and every i in to..locks.right { not points[i].is_locked }
 }
 
 // Whether the gaps between the points at `from` and `to` are all within their limits.

@@ -1,6 +1,6 @@
 // Compares a track with a model that works out each move by trying every layout. That takes a short
 // track, but the other edits are compared on a long one too.
-import markers { Gap, Limits, Marker, MarkerId, Outcome, Refusal, Shift, Stop, Track }
+import markers { Boundary, Gap, Limits, Marker, MarkerId, Outcome, Refusal, Shift, Stop, Track }
 
 const start = -3
 const end = 5
@@ -18,6 +18,7 @@ type Step =
   | lock(u8)
   | unlock(u8)
   | move_to(u8, Position)
+  | move_boundary(Boundary, Position)
   | drag(u8, List<Position>, Ending)
 
 type Ending = drop | cancel
@@ -76,12 +77,15 @@ fn Model.layouts(self) -> List<List<Int>> {
   layouts.filter(layout => fits(@gaps[@markers.size], @width_of(layout, @markers.size)))
 }
 
+// How far the markers would move in all, to get to a layout.
+fn Model.travel(self, layout: [Int]) -> Int {
+  List.filled_by(layout.size, i => (layout[i] - @markers[i].position).abs()).sum()
+}
+
 // The layout that gets a marker nearest to its target, with the least movement in all.
 fn Model.best_layout(self, index: Int, target: Int) -> List<Int> {
-  @layouts().min_by(layout => {
-    travel = List.filled_by(layout.size, i => (layout[i] - @markers[i].position).abs())
-    ((layout[index] - target).abs(), travel.sum())
-  }) else panic("the layout that it has is legal")
+  @layouts().min_by(layout => ((layout[index] - target).abs(), @travel(layout)))
+    else panic("the layout that it has is legal")
 }
 
 // Follows the gaps that have no slack left, first ahead of the marker and then behind it.
@@ -118,6 +122,44 @@ fn Model.place(edit self, layout: [Int]) -> List<Shift> {
 fn Model.settle(edit self, layout: [Int], index: Int, target: Int) -> Outcome {
   moved = @place(layout)
   Outcome { position: layout[index], moved, stopped_by: @stopper(index, target) }
+}
+
+// Tries a boundary at each point from its target back to where it is, until a layout is legal.
+fn Model.resized(self, boundary: Boundary, target: Int) -> Model {
+  var resized = copy self, position = target
+  step = (@edge(boundary) - target).sign()
+  loop {
+    if boundary == :start { resized.start = position } else { resized.end = position }
+    if resized.layouts().min_by(layout => @travel(layout)) is some(best) {
+      _ = resized.place(best)
+      return resized
+    }
+
+    position += step
+  }
+}
+
+fn Model.edge(self, boundary: Boundary) -> Int {
+  if boundary == :start { @start } else { @end }
+}
+
+// The nearest lock or boundary before a gap, and the nearest after it.
+fn Model.stops_around(self, gap: Int) -> (Stop, Stop) {
+  before = @markers[..gap].last_where(marker => marker.is_locked)
+  after = @markers[gap..].first_where(marker => marker.is_locked)
+  (
+    before.map(marker => Stop.lock(marker.id)) else :start,
+    after.map(marker => Stop.lock(marker.id)) else :end,
+  )
+}
+
+fn Model.settle_boundary(edit self, resized: Model, boundary: Boundary, target: Int) -> Outcome {
+  moved = @place(resized.layout())
+  @start = resized.start
+  @end = resized.end
+  position = @edge(boundary)
+  stop = if boundary == :start { @stops_around(0).1 } else { @stops_around(@markers.size).0 }
+  Outcome { position, moved, stopped_by: if position == target { none } else { stop } }
 }
 
 // Each edit is made to a copy of the model. The track has to accept it if that's legal, and
@@ -170,6 +212,11 @@ fn Pair.set_limits(edit self, gap: Gap, at: Int, limits: Limits) {
   @track.set_limits(gap, limits) catch reason { refusal = reason }
   edited.gaps[at] = limits
   @agree(refusal, edited)
+}
+
+fn Pair.move_boundary(edit self, boundary: Boundary, target: Int) {
+  expect @track.move_boundary(boundary, target)
+    == @model.settle_boundary(@model.resized(boundary, target), boundary, target)
 }
 
 // Each step of a gesture should end as a single move from the gesture's beginning would.
@@ -238,6 +285,7 @@ fn Pair.apply(edit self, step: Step) {
       expect @track.move_to(id, target)
         == @model.settle(@model.best_layout(index, target), index, target)
     }
+    :move_boundary(boundary, target) => @move_boundary(boundary, target)
     :drag(pick, targets, ending) => if @pick(pick) is some((index, _)) {
       @drag(index, targets, ending)
     }
@@ -256,7 +304,8 @@ test "a track agrees with the model" (
   for step in steps { pair.apply(step) }
 }
 
-test "every move of three markers agrees with the model, whatever their limits and locks" {
+// A test that calls this is run for three markers with each mix of limits and locks.
+fn each_short_pair() -> Pair {
   // Each gap starts 2 wide. These let it do anything, only shrink, only grow, or a little of each.
   choices = [Limits {}, Limits { max: 2 }, Limits { min: 2 }, Limits { min: 1, max: 3 }]
   var pair = Pair.new(start, end, Limits {})
@@ -266,10 +315,26 @@ test "every move of three markers agrees with the model, whatever their limits a
     if each(false, true) { pair.apply(:lock(pick)) }
   }
 
+  pair
+}
+
+test "every move of three markers agrees with the model, whatever their limits and locks" {
+  pair = each_short_pair()
   for pick in u8(0)..3 {
     for target in start - 1..=end + 1 {
       var trial = copy pair
       trial.apply(:move_to(pick, target))
+    }
+  }
+}
+
+test "every move of a boundary agrees with the model, whatever the limits and locks" {
+  pair = each_short_pair()
+  for boundary in Boundary.all {
+    for target in start - 5..=end + 5 {
+      var trial = copy pair
+      trial.move_boundary(boundary, target)
+      trial.compare()
     }
   }
 }
