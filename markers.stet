@@ -55,7 +55,7 @@ Refusal is Shown {
       :unknown_marker => "the marker isn't on the track"
       :too_narrow(limits) => "a gap would be narrower than its minimum of {limits.min}"
       :too_wide(limits) => "a gap would be wider than its maximum of {limits.widest()}"
-      :drag_in_progress => "a marker is being dragged"
+      :drag_in_progress => "a marker or boundary is being dragged"
       :no_drag => "no marker is being dragged"
     }
   }
@@ -77,7 +77,7 @@ pub type Track {
 }
   claim chain.is_legal(@points, @gaps)
   claim if @drag is some(drag) {
-    0 < drag.index < @gaps.size
+    0 <= drag.index <= @gaps.size
       and chain.is_legal(drag.origin, @gaps)
       and chain.is_rearrangement(drag.origin, @points, @gaps, drag.index)
   }
@@ -104,9 +104,10 @@ pub type Track {
     }
   }
 
-  // A boundary only moves when it's asked to.
+  // A boundary only moves when it's asked to, or while it's held.
   claim every pub method except [move_boundary] {
-    @start() == (old self).start() and @end() == (old self).end()
+    (@start() == (old self).start() or (old self).dragged_boundary() == :start)
+      and (@end() == (old self).end() or (old self).dragged_boundary() == :end)
   }
 
 // Makes an empty track from `start` to `end`, inclusive. `spacing` gives the limits that gaps
@@ -376,15 +377,44 @@ export fn Track.begin_drag(edit self, id: MarkerId) fails Refusal {
   @drag = Drag { index, origin: @points }
 }
 
+// Like `begin_drag`, but the gesture holds a boundary.
+export fn Track.begin_boundary_drag(edit self, boundary: Boundary) fails Refusal {
+  claim if old @drag is none { succeeds } else { fails :drag_in_progress }
+  claim if fails { identical(self, old self) }
+  claim if succeeds {
+    @dragged_boundary() == boundary and @drag is some(drag) and drag.origin == @points
+  }
+
+  claim identical(self, Track { ..old self, drag: @drag })
+
+  @refuse_during_drag()
+  @drag = Drag { index: @boundary_index(boundary), origin: @points }
+}
+
 // The marker that's being dragged, if there is one.
 export fn Track.dragged(self) -> MarkerId? {
-  claim if @drag is some(drag) { result == drag.origin[drag.index].id } else { result is none }
+  claim if @drag is some(drag) and 0 < drag.index < @gaps.size {
+    result == drag.origin[drag.index].id
+  } else {
+    result is none
+  }
 
+  if @dragged_boundary() is not none { return none }
   @points[try @drag?.index].id
 }
 
-// Like `move_to`, but worked out from where the markers were when the gesture began, so that those
-// that were carried along go back as the pointer does. `moved` is what changed in this call.
+// The boundary that's being dragged, if there is one.
+export fn Track.dragged_boundary(self) -> Boundary? {
+  claim (result == :start) == (@drag?.index == 0)
+  claim (result == :end) == (@drag?.index == @gaps.size)
+
+  index = try @drag?.index
+  if index == 0 { :start } else if index == @gaps.size { :end } else { none }
+}
+
+// Like `move_to` or `move_boundary`, but worked out from where everything was when the gesture
+// began, so that markers that were carried along go back as the pointer does. `moved` is what
+// changed in this call.
 export fn Track.drag_to(edit self, target: Int) -> Outcome fails Refusal {
   claim if old @drag is none { fails :no_drag } else { succeeds }
   claim if fails { identical(self, old self) }
@@ -401,7 +431,7 @@ export fn Track.drag_to(edit self, target: Int) -> Outcome fails Refusal {
   outcome
 }
 
-// Ends the gesture and leaves the markers where they are. Returns what the whole gesture moved.
+// Ends the gesture and leaves everything where it is. Returns the markers that the gesture moved.
 export fn Track.end_drag(edit self) -> List<Shift> fails Refusal {
   claim if old @drag is none { fails :no_drag } else { succeeds }
   claim identical(self, Track { ..old self, drag: none })
@@ -411,7 +441,7 @@ export fn Track.end_drag(edit self) -> List<Shift> fails Refusal {
   shifts(drag.origin, @points)
 }
 
-// Ends the gesture and puts every marker back where it began. Returns the ones that went back.
+// Ends the gesture and puts everything back where it began. Returns the markers that went back.
 export fn Track.cancel_drag(edit self) -> List<Shift> fails Refusal {
   claim if old @drag is none { fails :no_drag } else { succeeds }
   claim if fails { identical(self, old self) }

@@ -79,7 +79,7 @@ test "the other refusals say what was wrong" {
   expect "{Refusal.end_before_start}" == "the track would end before it starts"
   expect "{Refusal.outside_track}" == "the position is outside the track"
   expect "{Refusal.unknown_marker}" == "the marker isn't on the track"
-  expect "{Refusal.drag_in_progress}" == "a marker is being dragged"
+  expect "{Refusal.drag_in_progress}" == "a marker or boundary is being dragged"
   expect "{Refusal.no_drag}" == "no marker is being dragged"
 }
 
@@ -225,7 +225,13 @@ test "ending a drag keeps its moves, and canceling undoes them" {
 
 test "nothing else can change the track during a drag" {
   var (track, ids) = track_with([30, 45])
-  track.begin_drag(ids[0])
+  held: Boundary? = each(none, some(Boundary.start), some(Boundary.end))
+  if held is some(boundary) {
+    track.begin_boundary_drag(boundary)
+  } else {
+    track.begin_drag(ids[0])
+  }
+
   before = copy track
   expect track.insert(60) fails :drag_in_progress
   expect track.set_limits(:after(ids[0]), free) fails :drag_in_progress
@@ -235,7 +241,9 @@ test "nothing else can change the track during a drag" {
   expect track.move_to(ids[1], 50) fails :drag_in_progress
   expect track.move_boundary(each(Boundary.all), 50) fails :drag_in_progress
   expect track.begin_drag(ids[1]) fails :drag_in_progress
-  expect track == before and track.dragged() == ids[0]
+  expect track.begin_boundary_drag(each(Boundary.all)) fails :drag_in_progress
+  expect track == before and track.dragged_boundary() == held
+  expect track.dragged() == if held is none { some(ids[0]) } else { none }
 }
 
 test "a drag has to begin before it can go on or end" {
@@ -332,4 +340,25 @@ test "a boundary can cross the whole range of an Int" {
     == Outcome { position: high, moved: [went(id, low, 0)], stopped_by: none }
   expect track.move_boundary(:start, high)
     == Outcome { position: high, moved: [went(id, 0, high)], stopped_by: none }
+}
+
+test "each step of a boundary's drag starts from where it began, and canceling restores it" {
+  var (track, a, b, c) = three_markers()
+  track.lock(a)
+  before = copy track
+  track.begin_boundary_drag(:end)
+  expect track.drag_to(0)
+    == Outcome { position: 50, moved: [went(b, 45, 40), went(c, 80, 50)], stopped_by: :lock(a) }
+  expect track.drag_to(100).moved == [went(b, 40, 45), went(c, 50, 80)]
+  expect track.drag_to(60).moved == [went(c, 80, 60)]
+  expect track.cancel_drag() == [went(c, 60, 80)]
+  expect track.end() == 100 and track == before
+}
+
+test "ending a boundary's drag keeps it there, and reports only markers" {
+  var (track, a, _, _) = three_markers()
+  track.begin_boundary_drag(:start)
+  for target in [90, 33] { _ = track.drag_to(target) }
+  expect track.end_drag() == [went(a, 30, 33)]
+  expect track.start() == 33 and track.dragged_boundary() is none
 }

@@ -19,10 +19,15 @@ pub proof fn markers_are_in_order(track: Track, i: Int, j: Int) {
   claim track.start() <= track.markers()[i].position <= track.markers()[j].position <= track.end()
 }
 
+// Whether no gesture is under way.
+spec fn is_idle(track: Track) -> Bool {
+  track.dragged() is none and track.dragged_boundary() is none
+}
+
 // Dragging away and back within one gesture restores every marker exactly, wherever the pointer
 // went in between.
 pub fn drag_away_and_back(edit track: Track, id: MarkerId, targets: [Int]) {
-  claim if (old track).dragged() is none { succeeds }
+  claim if is_idle(old track) { succeeds }
   claim identical(track, old track)
 
   home = track.get(id)?.position else return
@@ -34,7 +39,7 @@ pub fn drag_away_and_back(edit track: Track, id: MarkerId, targets: [Int]) {
 
 // Canceling a gesture leaves no trace of it, wherever the pointer went.
 pub fn drag_and_cancel(edit track: Track, id: MarkerId, targets: [Int]) {
-  claim succeeds == ((old track).dragged() is none and (old track).get(id) is not none)
+  claim succeeds == (is_idle(old track) and (old track).get(id) is not none)
   claim identical(track, old track)
 
   track.begin_drag(id)
@@ -44,7 +49,7 @@ pub fn drag_and_cancel(edit track: Track, id: MarkerId, targets: [Int]) {
 
 // A gesture ends as one move to its last target would, wherever the pointer went before that.
 pub fn drag_ends_as_move_does(track: Track, id: MarkerId, targets: [Int], last: Int) -> Bool {
-  claim if track.dragged() is none and track.get(id) is not none { succeeds and result }
+  claim if is_idle(track) and track.get(id) is not none { succeeds and result }
 
   var dragged = copy track, moved = copy track
   dragged.begin_drag(id)
@@ -53,6 +58,44 @@ pub fn drag_ends_as_move_does(track: Track, id: MarkerId, targets: [Int], last: 
   _ = dragged.end_drag()
   _ = moved.move_to(id, last)
   dragged.markers() == moved.markers()
+}
+
+// The same three laws hold when the gesture holds a boundary.
+pub fn drag_boundary_away_and_back(edit track: Track, boundary: Boundary, targets: [Int]) {
+  claim succeeds == is_idle(old track)
+  claim identical(track, old track)
+
+  home = if boundary == :start { track.start() } else { track.end() }
+  track.begin_boundary_drag(boundary)
+  for target in targets { _ = track.drag_to(target) }
+  _ = track.drag_to(home)
+  _ = track.end_drag()
+}
+
+pub fn drag_boundary_and_cancel(edit track: Track, boundary: Boundary, targets: [Int]) {
+  claim succeeds == is_idle(old track)
+  claim identical(track, old track)
+
+  track.begin_boundary_drag(boundary)
+  for target in targets { _ = track.drag_to(target) }
+  _ = track.cancel_drag()
+}
+
+pub fn boundary_drag_ends_as_move_does(
+  track: Track,
+  boundary: Boundary,
+  targets: [Int],
+  last: Int,
+) -> Bool {
+  claim if is_idle(track) { succeeds and result }
+
+  var dragged = copy track, moved = copy track
+  dragged.begin_boundary_drag(boundary)
+  for target in targets { _ = dragged.drag_to(target) }
+  _ = dragged.drag_to(last)
+  _ = dragged.end_drag()
+  _ = moved.move_boundary(boundary, last)
+  dragged == moved
 }
 
 // One case for each call that the package exports, with any arguments.
@@ -66,6 +109,7 @@ pub type Call =
   | move_to(MarkerId, Int)
   | move_boundary(Boundary, Int)
   | begin_drag(MarkerId)
+  | begin_boundary_drag(Boundary)
   | drag_to(Int)
   | end_drag
   | cancel_drag
@@ -90,13 +134,16 @@ pub fn no_call_panics(edit track: Track, call: Call) {
     :move_to(id, target) => _ = track.move_to(id, target)
     :move_boundary(boundary, target) => _ = track.move_boundary(boundary, target)
     :begin_drag(id) => track.begin_drag(id)
+    :begin_boundary_drag(boundary) => track.begin_boundary_drag(boundary)
     :drag_to(target) => _ = track.drag_to(target)
     :end_drag => _ = track.end_drag()
     :cancel_drag => _ = track.cancel_drag()
     :get(id) => _ = track.get(id)
     :limits(gap) => _ = track.limits(gap)
-    :read_all =>
-      _ = (track.start(), track.end(), track.markers(), track.all_limits(), track.dragged())
+    :read_all => {
+      _ = (track.start(), track.end(), track.markers(), track.all_limits())
+      _ = (track.dragged(), track.dragged_boundary())
+    }
     :check_limits(min, max) => _ = Limits.checked(min, max)
     :explain(refusal) => _ = "{refusal}"
   }

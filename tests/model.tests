@@ -20,6 +20,7 @@ type Step =
   | move_to(u8, Position)
   | move_boundary(Boundary, Position)
   | drag(u8, List<Position>, Ending)
+  | drag_boundary(Boundary, List<Position>, Ending)
 
 type Ending = drop | cancel
 
@@ -234,6 +235,25 @@ fn Pair.drag(edit self, index: Int, targets: [Position], ending: Ending) {
   }
 }
 
+fn Pair.drag_boundary(edit self, boundary: Boundary, targets: [Position], ending: Ending) {
+  var origin = copy @model
+  @track.begin_boundary_drag(boundary)
+  for target in targets {
+    expect @track.drag_to(target)
+      == @model.settle_boundary(origin.resized(boundary, target), boundary, target)
+    expect @track.markers() == @model.markers
+    expect @track.start() == @model.start and @track.end() == @model.end
+  }
+
+  match ending {
+    :drop => expect @track.end_drag() == origin.place(@model.layout())
+    :cancel => {
+      expect @track.cancel_drag() == @model.place(origin.layout())
+      @model = origin
+    }
+  }
+}
+
 fn Pair.agree(edit self, refusal: Refusal?, take edited: Model) {
   expect refusal == edited.fault()
   if refusal is none { @model = edited }
@@ -244,7 +264,7 @@ fn Pair.agree(edit self, refusal: Refusal?, take edited: Model) {
 fn Pair.compare(self) {
   expect @track.markers() == @model.markers and @track.all_limits() == @model.gaps
   expect @track.start() == @model.start and @track.end() == @model.end
-  expect @track.dragged() is none
+  expect @track.dragged() is none and @track.dragged_boundary() is none
   for i, marker in @model.markers {
     expect @track.get(marker.id) == marker
     expect @track.limits(:before(marker.id)) == @model.gaps[i]
@@ -289,6 +309,7 @@ fn Pair.apply(edit self, step: Step) {
     :drag(pick, targets, ending) => if @pick(pick) is some((index, _)) {
       @drag(index, targets, ending)
     }
+    :drag_boundary(boundary, targets, ending) => @drag_boundary(boundary, targets, ending)
   }
 
   @compare()
