@@ -21,6 +21,16 @@ pub spec fn is_legal(points: [Marker], gaps: [Limits]) -> Bool {
     and every i, gap in gaps { gap.allows(points[i + 1].position - points[i].position) }
 }
 
+// Like `is_legal`, but says nothing of the gaps between the points at `from` and `to`.
+pub spec fn is_legal_outside(points: [Marker], gaps: [Limits], from: Int, to: Int) -> Bool {
+  0 <= from < to <= gaps.size
+    and points.size == gaps.size + 1
+    and points[0].is_locked
+    and points[gaps.size].is_locked
+    and gaps_fit(points, gaps, 0, from)
+    and gaps_fit(points, gaps, to, gaps.size)
+}
+
 // Whether the point at `i` has to stay still when the one at `index` is asked to move.
 spec fn is_fixed(points: [Marker], i: Int, index: Int) -> Bool {
   if i == 0 or i == points.size - 1 { i != index } else { points[i].is_locked }
@@ -39,6 +49,11 @@ pub spec fn is_rearrangement(
       and after[i].is_locked == point.is_locked
       and if is_fixed(before, i, index) { after[i].position == point.position }
   }
+}
+
+// Whether there's no legal way to place these points at all.
+pub spec fn has_no_layout(points: [Marker], gaps: [Limits], index: Int) -> Bool {
+  every other: List<Marker> { not is_rearrangement(points, other, gaps, index) }
 }
 
 // Whether `after` is what should come of asking the point at `index` to go to `target`.
@@ -130,18 +145,72 @@ spec fn is_between(a: Int, middle: Int, b: Int) -> Bool { a <= middle <= b or a 
 // The points after a move. If it fell short, `blocker` is the index of the lock that stopped it.
 pub data Solution { points: List<Marker>, blocker: Int? }
 
+// Whether this is the best move toward `target`, and blames the right lock if it falls short.
+spec fn Solution.answers(self, before: [Marker], gaps: [Limits], index: Int, target: Int) -> Bool {
+  is_best_move(before, @points, gaps, index, target)
+    and (@blocker is none) == (@points[index].position == target)
+    and if @blocker is some(blocker) {
+      is_blocked_by(@points, gaps, index, target, blocker)
+        and blames_ahead_first(@points, gaps, index, target, blocker)
+    }
+}
+
 // Moves the point at `index` as near to `target` as it can get, and carries the others along.
 pub fn solve(points: [Marker], gaps: [Limits], index: Int, target: Int) -> Solution {
   proved require is_legal(points, gaps) and 0 <= index < points.size
-  claim is_best_move(points, result.points, gaps, index, target)
-  claim (result.blocker is none) == (result.points[index].position == target)
-  claim if result.blocker is some(blocker) {
-    is_blocked_by(result.points, gaps, index, target, blocker)
-      and blames_ahead_first(result.points, gaps, index, target, blocker)
-  }
+  claim result.answers(points, gaps, index, target)
 
   // A boundary isn't held by its own lock, so the search starts from the point beside it.
   locks = nearest_locks(points, min(index, gaps.size - 1), max(index, 1))
+  solve_between(points, gaps, index, locks, target)
+}
+
+// Why no layout is legal: two locks are too close for the gaps between them, or else too far apart.
+pub data NoRoom { locks: Locks, are_too_close: Bool }
+
+// Whether this has the nearest locks to the gaps from `from` to `to`, and is true of them.
+pub spec fn NoRoom.explains(self, points: [Marker], gaps: [Limits], from: Int, to: Int) -> Bool {
+  if not are_nearest(points, from, to, @locks) { return false }
+  between = gaps[@locks.left..@locks.right]
+  distance = points[@locks.right].position - points[@locks.left].position
+  if @are_too_close {
+    distance < between.sum(gap => gap.narrowest())
+  } else {
+    distance > between.sum(gap => gap.widest())
+  }
+}
+
+// Mends a chain in which the gaps between the points at `from` and `to` may break their limits.
+// Those gaps touch the marker at `index`, which stays as near to where it is as it can.
+pub fn make_room(points: [Marker], gaps: [Limits], index: Int, from: Int, to: Int) -> Solution
+    fails NoRoom {
+  proved require is_legal_outside(points, gaps, from, to) and 0 < index < gaps.size
+  proved require index - 1 <= from <= index <= to <= index + 1
+  proved require if from < index < to { not points[index].is_locked }
+  spec target = points[index].position
+
+  claim if succeeds { result.answers(points, gaps, index, target) }
+  claim if fails reason { reason.explains(points, gaps, from, to) }
+  claim if fails { has_no_layout(points, gaps, index) }
+
+  locks = nearest_locks(points, from, to)
+  between = gaps[locks.left..locks.right]
+  distance = i128(points[locks.right].position) - points[locks.left].position
+  if distance < narrowest_span(between) { fail NoRoom { locks, are_too_close: true } }
+  if distance > widest_span(between) { fail NoRoom { locks, are_too_close: false } }
+  solve_between(points, gaps, index, locks, points[index].position)
+}
+
+// Lands the point at `index` as near to `target` as two locks allow, and mends the gaps between.
+fn solve_between(
+  points: [Marker],
+  gaps: [Limits],
+  index: Int,
+  locks: Locks,
+  target: Int,
+) -> Solution {
+  claim result.answers(points, gaps, index, target)
+
   (position, blocker) = if index == 0 or index == gaps.size {
     find_boundary_landing(points, gaps, index, locks, target)
   } else {
@@ -160,7 +229,7 @@ pub fn solve(points: [Marker], gaps: [Limits], index: Int, target: Int) -> Solut
 }
 
 // The indexes of the nearest locked point on each side of a change. Nothing beyond them can move.
-data Locks { left: Int, right: Int }
+pub data Locks { left: Int, right: Int }
 
 // Looks left from the point at `from` and right from the one at `to`, starting with those two.
 fn nearest_locks(points: [Marker], from: Int, to: Int) -> Locks {
@@ -214,12 +283,16 @@ fn find_landing(
   Locks { left, right } = locks
   proof fitting_gaps_span(points, gaps, left, index)
   proof fitting_gaps_span(points, gaps, index, right)
+
+  // A point that's asked to stay put may have to give way in either direction.
   if target >= points[index].position {
     pushed = points[right].position - narrowest_span(gaps[index..right])
     pulled = points[left].position + widest_span(gaps[left..index])
     if pushed < target and pushed <= pulled { return (Int(pushed), right) }
     if pulled < target { return (Int(pulled), left) }
-  } else {
+  }
+
+  if target <= points[index].position {
     pushed = points[left].position + narrowest_span(gaps[left..index])
     pulled = points[right].position - widest_span(gaps[index..right])
     if pushed > target and pushed >= pulled { return (Int(pushed), left) }

@@ -46,6 +46,9 @@ pub type Refusal =
   | too_wide(Limits)
   | drag_in_progress
   | no_drag
+  // No room can be made. These hold the nearest lock or boundary before the gap, and after it.
+  | too_close(Stop, Stop)
+  | too_far_apart(Stop, Stop)
 
 Refusal is Shown {
   fn text(self) -> Text {
@@ -57,6 +60,8 @@ Refusal is Shown {
       :too_wide(limits) => "a gap would be wider than its maximum of {limits.widest()}"
       :drag_in_progress => "a marker or boundary is being dragged"
       :no_drag => "no marker is being dragged"
+      :too_close(_, _) => "the locks or boundaries on each side of the gap are too close together"
+      :too_far_apart(_, _) => "the locks or boundaries on each side of the gap are too far apart"
     }
   }
 }
@@ -283,6 +288,61 @@ export fn Track.set_limits(edit self, gap: Gap, limits: Limits) fails Refusal {
   index = @gap_index(gap) else fail :unknown_marker
   check_gap(@points[index].position, @points[index + 1].position, limits)
   @gaps[index] = limits
+}
+
+// Like `set_limits`, but pushes or pulls markers as far as it must for the gap to fit. The marker
+// that names the gap stays still if it can, and otherwise moves the least that it can. The outcome
+// is that marker's, and `stopped_by` is what would stop it from going back.
+export fn Track.set_limits_making_room(edit self, gap: Gap, limits: Limits) -> Outcome
+    fails Refusal {
+  claim if old @drag is none
+      and (old self).gap_index(gap) is some(at)
+      and (old self).index_of(gap.marker()) is some(index) {
+    gaps = (old @gaps).with_item_at(at, limits)
+    home = (old @points)[index].position
+    if succeeds {
+      @gaps == gaps
+        and chain.is_best_move(old @points, @points, @gaps, index, home)
+        and result.reports(old @points, @points, @gaps, index, home)
+    } else {
+      fails reason
+        and chain.has_no_layout(old @points, gaps, index)
+        and reason.blames(old @points, gaps, at, at + 1)
+    }
+  } else {
+    fails reason and reason == (old self).busy_or_unknown()
+  }
+
+  claim if fails { identical(self, old self) }
+  claim identical(self, Track { ..old self, points: @points, gaps: @gaps })
+
+  @refuse_during_drag()
+  index = @index_of(gap.marker()) else fail :unknown_marker
+  at = if gap is :before(_) { index - 1 } else { index }
+  var gaps = copy @gaps
+  gaps[at] = limits
+  solution = chain.make_room(@points, gaps, index, at, at + 1) catch reason {
+    fail refusal_for(reason, @points)
+  }
+
+  outcome = describe(@points, solution, index)
+  @points = take solution.points
+  @gaps = gaps
+  outcome
+}
+
+fn Gap.marker(self) -> MarkerId {
+  match self {
+    :before(id) | :after(id) => id
+  }
+}
+
+fn refusal_for(reason: chain.NoRoom, points: [Marker]) -> Refusal {
+  proved require 0 <= reason.locks.left <= reason.locks.right < points.size
+
+  before = stop_at(points, reason.locks.left)
+  after = stop_at(points, reason.locks.right)
+  if reason.are_too_close { :too_close(before, after) } else { :too_far_apart(before, after) }
 }
 
 // Holds a marker where it is, until it's unlocked.
@@ -616,7 +676,19 @@ spec fn Refusal.is_first_misfit(self, points: [Marker], gaps: [Limits]) -> Bool 
   }
 }
 
-// Whether an outcome tells the truth about sending the marker at `index` toward `target`.
+// Whether this names the nearest lock or boundary on each side of the gaps from `from` to `to`, and
+// says which way those gaps fail to span them.
+spec fn Refusal.blames(self, points: [Marker], gaps: [Limits], from: Int, to: Int) -> Bool {
+  :too_close(before, after) | :too_far_apart(before, after) = self else return false
+  any reason: chain.NoRoom {
+    reason.explains(points, gaps, from, to)
+      and reason.are_too_close == (self is :too_close(_, _))
+      and before.names(points, reason.locks.left)
+      and after.names(points, reason.locks.right)
+  }
+}
+
+// Whether an outcome tells the truth about sending the point at `index` toward `target`.
 spec fn Outcome.reports(
   self,
   before: [Marker],

@@ -81,6 +81,10 @@ test "the other refusals say what was wrong" {
   expect "{Refusal.unknown_marker}" == "the marker isn't on the track"
   expect "{Refusal.drag_in_progress}" == "a marker or boundary is being dragged"
   expect "{Refusal.no_drag}" == "no marker is being dragged"
+  expect "{Refusal.too_close(:start, :end)}"
+    == "the locks or boundaries on each side of the gap are too close together"
+  expect "{Refusal.too_far_apart(:start, :end)}"
+    == "the locks or boundaries on each side of the gap are too far apart"
 }
 
 test "a gap can be named from either side" {
@@ -235,6 +239,10 @@ test "nothing else can change the track during a drag" {
   before = copy track
   expect track.insert(60) fails :drag_in_progress
   expect track.set_limits(:after(ids[0]), free) fails :drag_in_progress
+  expect track.set_limits_making_room(:after(each(ids[0], boundary_id)), Limits {
+    min: 500,
+  }) fails :drag_in_progress
+
   expect track.remove(ids[1]) fails :drag_in_progress
   expect track.lock(ids[1]) fails :drag_in_progress
   expect track.unlock(ids[1]) fails :drag_in_progress
@@ -282,6 +290,7 @@ test "a removed marker's id names nothing, even after another takes its place" {
   expect track.get(gone) is none and track.limits(:after(gone)) is none
   expect track.remove(gone) fails :unknown_marker
   expect track.set_limits(:before(gone), free) fails :unknown_marker
+  expect track.set_limits_making_room(:before(gone), Limits { min: 500 }) fails :unknown_marker
   expect track.lock(gone) fails :unknown_marker
   expect track.move_to(gone, 40) fails :unknown_marker
   expect track.begin_drag(gone) fails :unknown_marker
@@ -361,4 +370,52 @@ test "ending a boundary's drag keeps it there, and reports only markers" {
   for target in [90, 33] { _ = track.drag_to(target) }
   expect track.end_drag() == [went(a, 30, 33)]
   expect track.start() == 33 and track.dragged_boundary() is none
+}
+
+test "to make room for new limits, the gap's far side gives way" {
+  var (track, a, b, c) = three_markers()
+  var afresh = copy track
+  expect track.set_limits_making_room(:after(a), Limits { min: 45 })
+    == Outcome { position: 30, moved: [went(b, 45, 75), went(c, 80, 85)], stopped_by: none }
+  expect afresh.set_limits_making_room(:before(b), Limits { min: 45 })
+    == Outcome { position: 45, moved: [went(a, 30, 0)], stopped_by: none }
+}
+
+test "the marker that names a gap moves once the far side can't" {
+  var (track, a, b, c) = three_markers()
+  track.lock(c)
+  expect track.set_limits_making_room(:after(a), Limits { min: 45 })
+    == Outcome { position: 25, moved: [went(a, 30, 25), went(b, 45, 70)], stopped_by: :lock(c) }
+}
+
+test "a boundary doesn't give way to the limits of the gap beside it" {
+  var (track, _, _, c) = three_markers()
+  expect track.set_limits_making_room(:after(c), Limits { max: 5 })
+    == Outcome { position: 95, moved: [went(c, 80, 95)], stopped_by: :end }
+  expect track.end() == 100
+}
+
+test "limits that no layout meets are refused, with what's on each side of the gap" {
+  var (track, a, b, _) = three_markers()
+  expect track.set_limits_making_room(:after(a), Limits { min: 91 }) fails :too_close(:start, :end)
+  for id in [a, b] { track.lock(id) }
+  before = copy track
+  expect track.set_limits_making_room(:after(a), Limits { min: 10, max: 12 }) fails :too_far_apart(
+    :lock(a),
+    :lock(b),
+  )
+  expect track == before
+}
+
+test "room can be made for limits that add up to more than an Int" {
+  low = Int.min_value()
+  high = Int.max_value()
+  var track = Track.new(low, high)
+  ids = [high, high].map(position => track.insert(position))
+  _ = track.set_limits_making_room(:after(ids[1]), Limits { min: high })
+  _ = track.set_limits_making_room(:after(ids[0]), Limits { min: high })
+  expect track.positions() == [low + 1, 0]
+  expect track.set_limits_making_room(:before(ids[0]), Limits { min: 2 }) fails :too_close(
+    :start, :end,
+  )
 }

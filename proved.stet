@@ -104,6 +104,7 @@ pub type Call =
   | insert(Int, Limits?, Limits?)
   | remove(MarkerId, Limits?)
   | set_limits(Gap, Limits)
+  | set_limits_making_room(Gap, Limits)
   | lock(MarkerId)
   | unlock(MarkerId)
   | move_to(MarkerId, Int)
@@ -129,6 +130,7 @@ pub fn no_call_panics(edit track: Track, call: Call) {
     :insert(position, before, after) => _ = track.insert(position, before, after)
     :remove(id, joined) => track.remove(id, joined)
     :set_limits(gap, limits) => track.set_limits(gap, limits)
+    :set_limits_making_room(gap, limits) => _ = track.set_limits_making_room(gap, limits)
     :lock(id) => track.lock(id)
     :unlock(id) => track.unlock(id)
     :move_to(id, target) => _ = track.move_to(id, target)

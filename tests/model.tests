@@ -15,6 +15,7 @@ type Step =
   | remove(u8, SmallLimits?)
   | limit_before(u8, SmallLimits)
   | limit_after(u8, SmallLimits)
+  | limit_making_room(u8, Side, SmallLimits)
   | lock(u8)
   | unlock(u8)
   | move_to(u8, Position)
@@ -22,6 +23,7 @@ type Step =
   | drag(u8, List<Position>, Ending)
   | drag_boundary(Boundary, List<Position>, Ending)
 
+type Side = before | after
 type Ending = drop | cancel
 
 type Model {
@@ -86,7 +88,7 @@ fn Model.travel(self, layout: [Int]) -> Int {
 // The layout that gets a marker nearest to its target, with the least movement in all.
 fn Model.best_layout(self, index: Int, target: Int) -> List<Int> {
   @layouts().min_by(layout => ((layout[index] - target).abs(), @travel(layout)))
-    else panic("the layout that it has is legal")
+    else panic("some layout is legal")
 }
 
 // Follows the gaps that have no slack left, first ahead of the marker and then behind it.
@@ -154,6 +156,15 @@ fn Model.stops_around(self, gap: Int) -> (Stop, Stop) {
   )
 }
 
+// Why no layout is legal once a gap has been edited, if none is. The stops beside the gap are too
+// far apart if dropping every maximum would help, and otherwise too close.
+fn Model.lack_of_room(self, gap: Int) -> Refusal? {
+  if not @layouts().is_empty() { return none }
+  (before, after) = @stops_around(gap)
+  loose = Model { ..self, gaps: @gaps.map(limits => Limits { min: limits.min }) }
+  if loose.layouts().is_empty() { :too_close(before, after) } else { :too_far_apart(before, after) }
+}
+
 fn Model.settle_boundary(edit self, resized: Model, boundary: Boundary, target: Int) -> Outcome {
   moved = @place(resized.layout())
   @start = resized.start
@@ -213,6 +224,29 @@ fn Pair.set_limits(edit self, gap: Gap, at: Int, limits: Limits) {
   @track.set_limits(gap, limits) catch reason { refusal = reason }
   edited.gaps[at] = limits
   @agree(refusal, edited)
+}
+
+fn Pair.set_limits_making_room(edit self, index: Int, side: Side, limits: Limits) {
+  var edited = copy @model, plain = copy @track
+  Marker { id, position, .. } = @model.markers[index]
+  (gap, at) = if side == :before { (Gap.before(id), index) } else { (Gap.after(id), index + 1) }
+  edited.gaps[at] = limits
+  if edited.lack_of_room(at) is some(refusal) {
+    expect @track.set_limits_making_room(gap, limits) fails refusal
+    expect @track == plain
+    return
+  }
+
+  outcome = @track.set_limits_making_room(gap, limits)
+  if edited.fault() is none {
+    plain.set_limits(gap, limits)
+    expect @track == plain
+  }
+
+  expect outcome == edited.settle(edited.best_layout(index, position), index, position)
+  @model = edited
+  @compare()
+  expect @track.move_to(id, position) == Outcome { ..outcome, moved: [] }
 }
 
 fn Pair.move_boundary(edit self, boundary: Boundary, target: Int) {
@@ -293,6 +327,9 @@ fn Pair.apply(edit self, step: Step) {
     :limit_after(pick, small) => if @pick(pick) is some((index, id)) {
       @set_limits(:after(id), index + 1, small.limits())
     }
+    :limit_making_room(pick, side, small) => if @pick(pick) is some((index, _)) {
+      @set_limits_making_room(index, side, small.limits())
+    }
     :lock(pick) => if @pick(pick) is some((index, id)) {
       @track.lock(id)
       @model.markers[index].is_locked = true
@@ -356,6 +393,25 @@ test "every move of a boundary agrees with the model, whatever the limits and lo
       var trial = copy pair
       trial.move_boundary(boundary, target)
       trial.compare()
+    }
+  }
+}
+
+test "making room for a gap's limits agrees with the model, whatever the other limits and locks" {
+  pair = each_short_pair()
+  tried = [
+    Limits { max: 0 },
+    Limits { max: 1 },
+    Limits { min: 2 },
+    Limits { min: 3 },
+    Limits { min: 5 },
+  ]
+  for index in 0..3 {
+    for side in Side.all {
+      for limits in tried {
+        var trial = copy pair
+        trial.set_limits_making_room(index, side, limits)
+      }
     }
   }
 }
