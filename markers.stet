@@ -37,6 +37,17 @@ pub data Outcome {
   stopped_by: Stop?,
 }
 
+// What an insert that made room did.
+pub data Insertion {
+  id: MarkerId,
+  // Where the new marker landed.
+  position: Int,
+  // Every other marker whose position changed, in order from the start.
+  moved: List<Shift>,
+  // What would stop a move to the asked position. This is none if the marker landed there.
+  stopped_by: Stop?,
+}
+
 // Why a request was refused. A refused request changes nothing.
 pub type Refusal =
   | end_before_start
@@ -188,6 +199,93 @@ export fn Track.insert(
   claim if succeeds { @last_id == old @last_id + 1 }
 
   @refuse_during_drag()
+  (split, limits_before, limits_after) = @plan_split(position, before, after)
+  check_gap(@points[split].position, position, limits_before)
+  check_gap(position, @points[split + 1].position, limits_after)
+
+  id = issue_id(edit @last_id)
+  @points.insert(split + 1, Marker { id, position, is_locked: false })
+  @gaps[split] = limits_before
+  @gaps.insert(split + 1, limits_after)
+  id
+}
+
+// Like `insert`, with the same place in the order and the same limits, but it pushes or pulls other
+// markers as far as it must. The new one lands as near to `position` as any legal layout allows.
+export fn Track.insert_making_room(
+  edit self,
+  position: Int,
+  before: Limits? = none,
+  after: Limits? = none,
+) -> Insertion fails Refusal {
+  // The track as a plain insert would leave it, which may not be legal.
+  spec at = (old self).gap_at(position)
+  spec added = Marker { id: boundary_id, position, is_locked: false }
+  spec crowded = with_marker(old @points, at, added)
+  spec split_gaps = with_split(old @gaps, at, (old self).halves(at, before, after))
+
+  claim if old @drag is not none {
+    fails :drag_in_progress
+  } else if not @start() <= position <= @end() {
+    fails :outside_track
+  } else if fails reason {
+    chain.has_no_layout(crowded, split_gaps, at + 1)
+      and reason.blames(crowded, split_gaps, at, at + 2)
+  }
+
+  claim if fails { identical(self, old self) }
+  claim if succeeds {
+    asked = with_marker(old @points, at, Marker { ..added, id: result.id })
+    @gaps == split_gaps and chain.is_best_move(asked, @points, @gaps, at + 1, position)
+  }
+
+  // It's reported as a move would be, but for the new marker's own shift.
+  claim if succeeds {
+    Insertion { position: landed, moved, stopped_by, .. } = result
+    others = with_marker(old @points, at, Marker { ..added, id: result.id, position: landed })
+    Outcome { position: landed, moved, stopped_by }.reports(
+      others,
+      @points,
+      @gaps,
+      at + 1,
+      position,
+    )
+  }
+
+  claim @spacing == old @spacing and @drag == old @drag
+  claim if succeeds { @last_id == old @last_id + 1 }
+
+  @refuse_during_drag()
+  (split, limits_before, limits_after) = @plan_split(position, before, after)
+  index = split + 1
+
+  // This works on copies, so that a refusal changes nothing.
+  var points = copy @points, gaps = copy @gaps, last_id = @last_id
+  id = issue_id(edit last_id)
+  points.insert(index, Marker { id, position, is_locked: false })
+  gaps[split] = limits_before
+  gaps.insert(index, limits_after)
+  solution = chain.make_room(points, gaps, index, index - 1, index + 1) catch reason {
+    fail refusal_for(reason, points)
+  }
+
+  // The new marker was never at the asked position, so it doesn't count as having moved from there.
+  points[index].position = solution.points[index].position
+  Outcome { position: landed, moved, stopped_by } = describe(points, solution, index)
+  @points = take solution.points
+  @gaps = gaps
+  @last_id = last_id
+  Insertion { id, position: landed, moved, stopped_by }
+}
+
+// Returns the index of the gap that a new marker splits, and the limits of its two halves.
+fn Track.plan_split(self, position: Int, before: Limits?, after: Limits?) -> (Int, Limits, Limits)
+    fails Refusal {
+  claim if @start() <= position <= @end() { succeeds } else { fails :outside_track }
+  claim if succeeds {
+    result.0 == @gap_at(position) and (result.1, result.2) == @halves(result.0, before, after)
+  }
+
   if not @start() <= position <= @end() { fail :outside_track }
   split = @markers().partition_point(marker => marker.position <= position)
   proof @finds_gap(position, split)
@@ -195,15 +293,12 @@ export fn Track.insert(
   is_last = split == @gaps.size - 1
   limits_before = before else if is_last and not is_first { @spacing } else { @gaps[split] }
   limits_after = after else if is_first and not is_last { @spacing } else { @gaps[split] }
-  check_gap(@points[split].position, position, limits_before)
-  check_gap(position, @points[split + 1].position, limits_after)
+  (split, limits_before, limits_after)
+}
 
-  @last_id = Size.of(@last_id + 1) else out_of_ids(@last_id)
-  id = MarkerId(@last_id)
-  @points.insert(split + 1, Marker { id, position, is_locked: false })
-  @gaps[split] = limits_before
-  @gaps.insert(split + 1, limits_after)
-  id
+fn issue_id(edit last_id: Size) -> MarkerId {
+  last_id = Size.of(last_id + 1) else out_of_ids(last_id)
+  MarkerId(last_id)
 }
 
 // This is the package's only panic.

@@ -238,6 +238,7 @@ test "nothing else can change the track during a drag" {
 
   before = copy track
   expect track.insert(60) fails :drag_in_progress
+  expect track.insert_making_room(each(60, 101)) fails :drag_in_progress
   expect track.set_limits(:after(ids[0]), free) fails :drag_in_progress
   expect track.set_limits_making_room(:after(each(ids[0], boundary_id)), Limits {
     min: 500,
@@ -358,6 +359,7 @@ test "each step of a boundary's drag starts from where it began, and canceling r
   track.begin_boundary_drag(:end)
   expect track.drag_to(0)
     == Outcome { position: 50, moved: [went(b, 45, 40), went(c, 80, 50)], stopped_by: :lock(a) }
+  expect track.insert_making_room(10) fails :drag_in_progress
   expect track.drag_to(100).moved == [went(b, 40, 45), went(c, 50, 80)]
   expect track.drag_to(60).moved == [went(c, 80, 60)]
   expect track.cancel_drag() == [went(c, 60, 80)]
@@ -418,4 +420,44 @@ test "room can be made for limits that add up to more than an Int" {
   expect track.set_limits_making_room(:before(ids[0]), Limits { min: 2 }) fails :too_close(
     :start, :end,
   )
+}
+
+test "an insert that makes room pushes its neighbors, where a plain one is refused" {
+  var (track, a, b, _) = three_markers()
+  expect track.insert(38) fails :too_narrow(apart)
+  insertion = track.insert_making_room(38)
+  expect insertion == Insertion {
+    id: track.markers()[1].id,
+    position: 38,
+    moved: [went(a, 30, 28), went(b, 45, 48)],
+    stopped_by: none,
+  }
+}
+
+test "a new marker lands short of its position when a lock is in the way" {
+  var (track, a, b, _) = three_markers()
+  track.lock(b)
+  insertion = track.insert_making_room(38)
+  expect insertion == Insertion {
+    id: track.markers()[1].id,
+    position: 35,
+    moved: [went(a, 30, 25)],
+    stopped_by: :lock(b),
+  }
+}
+
+test "a new marker keeps its place in the order, after any that were at its position" {
+  var (track, _, _, _) = three_markers()
+  insertion = track.insert_making_room(30, after: Limits { min: 75 })
+  expect track.positions() == [5, 15, 90, 100]
+  expect insertion.id == track.markers()[1].id and insertion.stopped_by == :end
+}
+
+test "no room is made between locks that are too close, or off the track" {
+  var (track, a, b, _) = three_markers()
+  for id in [a, b] { track.lock(id) }
+  before = copy track
+  expect track.insert_making_room(38) fails :too_close(:lock(a), :lock(b))
+  expect track.insert_making_room(each(-1, 101), Limits { min: 500 }) fails :outside_track
+  expect track == before
 }

@@ -102,6 +102,7 @@ pub fn boundary_drag_ends_as_move_does(
 pub type Call =
   | new(Int, Int, Limits)
   | insert(Int, Limits?, Limits?)
+  | insert_making_room(Int, Limits?, Limits?)
   | remove(MarkerId, Limits?)
   | set_limits(Gap, Limits)
   | set_limits_making_room(Gap, Limits)
@@ -128,6 +129,8 @@ pub fn no_call_panics(edit track: Track, call: Call) {
   match call {
     :new(start, end, spacing) => _ = Track.new(start, end, spacing)
     :insert(position, before, after) => _ = track.insert(position, before, after)
+    :insert_making_room(position, before, after) =>
+      _ = track.insert_making_room(position, before, after)
     :remove(id, joined) => track.remove(id, joined)
     :set_limits(gap, limits) => track.set_limits(gap, limits)
     :set_limits_making_room(gap, limits) => _ = track.set_limits_making_room(gap, limits)

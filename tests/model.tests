@@ -1,6 +1,8 @@
 // Compares a track with a model that works out each move by trying every layout. That takes a short
 // track, but the other edits are compared on a long one too.
-import markers { Boundary, Gap, Limits, Marker, MarkerId, Outcome, Refusal, Shift, Stop, Track }
+import markers {
+  Boundary, Gap, Insertion, Limits, Marker, MarkerId, Outcome, Refusal, Shift, Stop, Track,
+}
 
 const start = -3
 const end = 5
@@ -12,6 +14,7 @@ type SmallLimits { min: Width, slack: Width? }
 // A u8 picks one of the markers.
 type Step =
   | insert(Position, SmallLimits?, SmallLimits?)
+  | insert_making_room(Position, SmallLimits?, SmallLimits?)
   | remove(u8, SmallLimits?)
   | limit_before(u8, SmallLimits)
   | limit_after(u8, SmallLimits)
@@ -112,6 +115,17 @@ fn Model.stopper(self, index: Int, target: Int) -> Stop? {
   panic("a marker that falls short is stopped by something")
 }
 
+// Adds a marker whether or not it fits, and returns its index.
+fn Model.insert(edit self, id: MarkerId, position: Int, before: Limits?, after: Limits?) -> Int {
+  at = @markers.count(marker => marker.position <= position)
+  split = @gaps[at]
+  is_inner = 0 < at < @markers.size
+  @gaps[at] = before else if is_inner or at == 0 { split } else { @spacing }
+  @gaps.insert(at + 1, after else if is_inner or at == @markers.size { split } else { @spacing })
+  @markers.insert(at, Marker { id, position, is_locked: false })
+  at
+}
+
 fn Model.place(edit self, layout: [Int]) -> List<Shift> {
   var moved = List<Shift>()
   for i, to in layout {
@@ -189,20 +203,40 @@ fn Pair.insert(edit self, position: Int, before: Limits?, after: Limits?) {
     none
   }
 
-  at = edited.markers.count(marker => marker.position <= position)
-  split = edited.gaps[at]
-  is_inner = 0 < at < edited.markers.size
-  edited.gaps[at] = before else if is_inner or at == 0 { split } else { edited.spacing }
-  edited.gaps.insert(
-    at + 1,
-    after else if is_inner or at == edited.markers.size { split } else { edited.spacing },
-  )
-  edited.markers.insert(at, Marker { id: id else MarkerId(0), position, is_locked: false })
+  _ = edited.insert(id else MarkerId(0), position, before, after)
   @agree(refusal, edited)
-  if id is some(new) {
-    expect not @issued.has(new)
-    @issued.add(new)
+  if id is some(new) { @expect_unused(new) }
+}
+
+fn Pair.insert_making_room(edit self, position: Int, before: Limits?, after: Limits?) {
+  var edited = copy @model, plain = copy @track
+  at = edited.insert(MarkerId(0), position, before, after)
+  fault = edited.fault()
+  if (if fault == :outside_track { fault } else { edited.lack_of_room(at) }) is some(refusal) {
+    expect @track.insert_making_room(position, before, after) fails refusal
+    expect @track == plain
+    return
   }
+
+  Insertion { id, position: landed, moved, stopped_by } =
+    @track.insert_making_room(position, before, after)
+  if fault is none {
+    expect plain.insert(position, before, after) == id and @track == plain
+  }
+
+  edited.markers[at].id = id
+  expected = edited.settle(edited.best_layout(at, position), at, position)
+  expect landed == expected.position and stopped_by == expected.stopped_by
+  expect moved == expected.moved.filter(shift => shift.id != id)
+  @model = edited
+  @compare()
+  @expect_unused(id)
+  expect @track.move_to(id, position) == Outcome { ..expected, moved: [] }
+}
+
+fn Pair.expect_unused(edit self, id: MarkerId) {
+  expect not @issued.has(id)
+  @issued.add(id)
 }
 
 fn Pair.remove(edit self, at: Int, joined: Limits?) {
@@ -318,6 +352,13 @@ fn Pair.apply(edit self, step: Step) {
     :insert(position, before, after) => if @model.markers.size < 5 {
       @insert(position, before.map(small => small.limits()), after.map(small => small.limits()))
     }
+    :insert_making_room(position, before, after) => if @model.markers.size < 5 {
+      @insert_making_room(
+        position,
+        before.map(small => small.limits()),
+        after.map(small => small.limits()),
+      )
+    }
     :remove(pick, joined) => if @pick(pick) is some((index, _)) {
       @remove(index, joined.map(small => small.limits()))
     }
@@ -411,6 +452,19 @@ test "making room for a gap's limits agrees with the model, whatever the other l
       for limits in tried {
         var trial = copy pair
         trial.set_limits_making_room(index, side, limits)
+      }
+    }
+  }
+}
+
+test "making room for a marker agrees with the model, whatever the limits and locks" {
+  pair = each_short_pair()
+  given: [Limits?; 3] = [none, Limits { max: 0 }, Limits { min: 3, max: 4 }]
+  for position in start - 1..=end + 1 {
+    for before in given {
+      for after in given {
+        var trial = copy pair
+        trial.insert_making_room(position, before, after)
       }
     }
   }
