@@ -1,6 +1,6 @@
-// A program that uses the package. It drags one of a window's pane dividers about, and draws each
-// step.
-import markers { Limits, MarkerId, Outcome, Track }
+// A program that uses the package. It drags one of a window's pane dividers about, resizes the
+// window and squeezes in another divider, and draws each step.
+import markers { Limits, MarkerId, Shift, Stop, Track }
 
 type Window { track: Track, names: Map<MarkerId, Text> = Map() }
 
@@ -23,9 +23,9 @@ fn Window.draw(self, caption: Str) {
   Console.print("[{cells.join("")}] {caption}")
 }
 
-fn Window.describe(self, outcome: Outcome) -> Text {
-  moved = "moved {outcome.moved.map(shift => @name(shift.id)).join(", ")}"
-  match outcome.stopped_by else return moved {
+fn Window.describe(self, shifts: [Shift], stopped_by: Stop?) -> Text {
+  moved = "moved {shifts.map(shift => @name(shift.id)).join(", ")}"
+  match stopped_by else return moved {
     :lock(id) => "{moved}; stopped by the lock on {@name(id)}"
     :start => "{moved}; stopped by the left edge"
     :end => "{moved}; stopped by the right edge"
@@ -45,8 +45,23 @@ fn main() {
   window.track.begin_drag(b)
   for pointer in [21, 26, 44, 0, 17] {
     outcome = window.track.drag_to(pointer)
-    window.draw("drag b to {pointer}: {window.describe(outcome)}")
+    window.draw("drag b to {pointer}: {window.describe(outcome.moved, outcome.stopped_by)}")
   }
 
   Console.print("The gesture left {window.track.end_drag().size} dividers out of place.")
+
+  window.track.unlock(d)
+  window.track.lock(a)
+  window.draw("now a is locked instead")
+  window.track.begin_boundary_drag(:end)
+  for width in [10, 26] {
+    outcome = window.track.drag_to(width)
+    window.draw("resize to {width}: {window.describe(outcome.moved, outcome.stopped_by)}")
+  }
+
+  _ = window.track.end_drag()
+
+  added = window.track.insert_making_room(20)
+  window.names[added.id] = "e"
+  window.draw("insert e at 20: {window.describe(added.moved, added.stopped_by)}")
 }

@@ -12,5 +12,9 @@ test "the dividers are pushed, pulled, stopped and restored" {
     "[......a...b.............c.............D......] drag b to 0: moved a, b, c; stopped by the lock on d",
     "[........a........b.........c..........D......] drag b to 17: moved a, b, c",
     "The gesture left 0 dividers out of place.",
+    "[........A........b.........c..........d......] now a is locked instead",
+    "[........A...b...c...d] resize to 10: moved b, c, d; stopped by the lock on a",
+    "[........A........b....c...d] resize to 26: moved b, c, d",
+    "[........A.....b...e...c...d] insert e at 20: moved b; stopped by the right edge",
   ]
 }
