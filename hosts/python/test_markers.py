@@ -2,7 +2,7 @@ import random
 import unittest
 from concurrent.futures import ThreadPoolExecutor
 
-from stet_markers import Gap, InvalidArgument, Limits, Refusal, Stop, Track
+from stet_markers import Boundary, Gap, InvalidArgument, Limits, Refusal, Stop, Track
 
 
 def positions(track):
@@ -69,3 +69,39 @@ class TrackTest(unittest.TestCase):
             track.drag_to(0)
             self.assertEqual(track.end_drag(), [])
             self.assertEqual(positions(track), list(range(0, end, 10)))
+
+    def test_a_boundary_is_dragged_and_restored(self):
+        with Track(0, 100, Limits(min=10)) as track:
+            red, green = (track.insert(at) for at in (30, 80))
+            track.lock(red)
+            track.begin_boundary_drag(Boundary.end)
+            self.assertEqual((track.dragged_boundary(), track.dragged()), (Boundary.end, None))
+            outcome = track.drag_to(0)
+            self.assertEqual((outcome.position, outcome.stopped_by), (40, Stop.lock(red)))
+            self.assertEqual([shift.id for shift in track.cancel_drag()], [green])
+            self.assertEqual((positions(track), track.end()), ([30, 80], 100))
+
+    def test_a_refusal_to_make_room_says_what_is_on_each_side(self):
+        with Track(0, 100) as track:
+            red = track.insert(30)
+            track.lock(red)
+            with self.assertRaises(Refusal.too_close) as caught:
+                track.insert_making_room(10, before=Limits(min=31))
+            self.assertEqual(caught.exception, Refusal.too_close(Stop.start, Stop.lock(red)))
+            with self.assertRaises(Refusal.too_far_apart) as caught:
+                track.set_limits_making_room(Gap.after(red), Limits(max=69))
+            self.assertEqual(caught.exception, Refusal.too_far_apart(Stop.lock(red), Stop.end))
+
+    def test_room_is_made_all_along_a_long_track(self):
+        count = 200_000
+        end = count * 20
+        with Track(0, end, Limits(min=10)) as track:
+            ids = [track.insert(at * 10) for at in range(count)]
+            added = track.insert_making_room(5)
+            self.assertEqual((added.position, added.stopped_by), (10, Stop.start))
+            self.assertEqual([shift.id for shift in added.moved], ids[1:])
+            outcome = track.set_limits_making_room(Gap.after(ids[0]), Limits(min=20))
+            self.assertEqual((outcome.position, len(outcome.moved)), (0, count))
+            outcome = track.move_boundary(Boundary.start, end)
+            self.assertEqual((outcome.stopped_by, len(outcome.moved)), (Stop.end, count + 1))
+            self.assertEqual(track.start(), end - count * 10 - 10)
