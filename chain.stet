@@ -23,7 +23,8 @@ pub spec fn is_legal(points: [Marker], gaps: [Limits]) -> Bool {
 
 // Like `is_legal`, but says nothing of the gaps between the points at `from` and `to`.
 pub spec fn is_legal_outside(points: [Marker], gaps: [Limits], from: Int, to: Int) -> Bool {
-  0 <= from < to <= gaps.size
+  gaps.size >= 1
+    and 0 <= from <= to <= gaps.size
     and points.size == gaps.size + 1
     and points[0].is_locked
     and points[gaps.size].is_locked
@@ -194,6 +195,7 @@ pub fn make_room(points: [Marker], gaps: [Limits], index: Int, from: Int, to: In
   claim if fails { has_no_layout(points, gaps, index) }
 
   locks = nearest_locks(points, from, to)
+  proof layouts_span(points, gaps, index, locks)
   between = gaps[locks.left..locks.right]
   distance = i128(points[locks.right].position) - points[locks.left].position
   if distance < narrowest_span(between) { fail NoRoom { locks, are_too_close: true } }
@@ -209,6 +211,13 @@ fn solve_between(
   locks: Locks,
   target: Int,
 ) -> Solution {
+  proved require can_mend(points, gaps, index, locks)
+  proved require if index == 0 or index == gaps.size {
+    locks.left < locks.right
+  } else {
+    target == points[index].position or is_plain_move(points, gaps, index, locks)
+  }
+
   claim result.answers(points, gaps, index, target)
 
   (position, blocker) = if index == 0 or index == gaps.size {
@@ -265,7 +274,8 @@ fn find_landing(
   locks: Locks,
   target: Int,
 ) -> (Int, Int?) {
-  proved require is_legal(points, gaps) and are_nearest(points, index, index, locks)
+  proved require can_mend(points, gaps, index, locks)
+  proved require target == points[index].position or is_plain_move(points, gaps, index, locks)
   claim can_span(gaps, locks.left, index, result.0 - points[locks.left].position)
   claim can_span(gaps, index, locks.right, points[locks.right].position - result.0)
   claim (result.1 is none) == (result.0 == target)
@@ -281,8 +291,11 @@ fn find_landing(
   }
 
   Locks { left, right } = locks
-  proof fitting_gaps_span(points, gaps, left, index)
-  proof fitting_gaps_span(points, gaps, index, right)
+  proof spans_add_up(gaps, left, index, right)
+  proof if target != points[index].position {
+    fitting_gaps_span(points, gaps, left, index)
+    fitting_gaps_span(points, gaps, index, right)
+  }
 
   // A point that's asked to stay put may have to give way in either direction.
   if target >= points[index].position {
@@ -310,7 +323,23 @@ fn find_boundary_landing(
   locks: Locks,
   target: Int,
 ) -> (Int, Int?) {
-  proved require is_legal(points, gaps) and 0 <= locks.left < locks.right < points.size
+  proved require can_mend(points, gaps, index, locks) and locks.left < locks.right
+  proved require index == locks.left or index == locks.right
+  claim can_span(
+    gaps,
+    locks.left,
+    locks.right,
+    if index == locks.left {
+      points[locks.right].position - result.0
+    } else {
+      result.0 - points[locks.left].position
+    },
+  )
+  claim (result.1 is none) == (result.0 == target)
+  claim if result.1 is some(blocker) {
+    blocker == (if index == locks.left { locks.right } else { locks.left })
+      and is_taut(gaps, index, result.0, target, blocker, points[blocker].position)
+  }
 
   Locks { left, right } = locks
   narrowest = narrowest_span(gaps[left..right])

@@ -220,7 +220,7 @@ export fn Track.insert_making_room(
 ) -> Insertion fails Refusal {
   // The track as a plain insert would leave it, which may not be legal.
   spec at = (old self).gap_at(position)
-  spec added = Marker { id: boundary_id, position, is_locked: false }
+  spec added = Marker { id: MarkerId(old @last_id + 1), position, is_locked: false }
   spec crowded = with_marker(old @points, at, added)
   spec split_gaps = with_split(old @gaps, at, (old self).halves(at, before, after))
 
@@ -235,14 +235,15 @@ export fn Track.insert_making_room(
 
   claim if fails { identical(self, old self) }
   claim if succeeds {
-    asked = with_marker(old @points, at, Marker { ..added, id: result.id })
-    @gaps == split_gaps and chain.is_best_move(asked, @points, @gaps, at + 1, position)
+    result.id == added.id
+      and @gaps == split_gaps
+      and chain.is_best_move(crowded, @points, @gaps, at + 1, position)
   }
 
   // It's reported as a move would be, but for the new marker's own shift.
   claim if succeeds {
     Insertion { position: landed, moved, stopped_by, .. } = result
-    others = with_marker(old @points, at, Marker { ..added, id: result.id, position: landed })
+    others = with_marker(old @points, at, Marker { ..added, position: landed })
     Outcome { position: landed, moved, stopped_by }.reports(
       others,
       @points,
@@ -265,6 +266,7 @@ export fn Track.insert_making_room(
   points.insert(index, Marker { id, position, is_locked: false })
   gaps[split] = limits_before
   gaps.insert(index, limits_after)
+  prove points == crowded and gaps == split_gaps
   solution = chain.make_room(points, gaps, index, index - 1, index + 1) catch reason {
     fail refusal_for(reason, points)
   }
@@ -282,6 +284,7 @@ export fn Track.insert_making_room(
 fn Track.plan_split(self, position: Int, before: Limits?, after: Limits?) -> (Int, Limits, Limits)
     fails Refusal {
   claim if @start() <= position <= @end() { succeeds } else { fails :outside_track }
+  claim if succeeds { 0 <= result.0 < @gaps.size }
   claim if succeeds {
     result.0 == @gap_at(position) and (result.1, result.2) == @halves(result.0, before, after)
   }
@@ -619,7 +622,7 @@ fn Track.refuse_during_drag(self) fails Refusal {
 
 // Says what will change if a solution replaces the points in `before`.
 fn describe(before: [Marker], solution: chain.Solution, index: Int) -> Outcome {
-  proved require before.size == solution.points.size and 0 <= index < before.size
+  proved require before.size == solution.points.size >= 2 and 0 <= index < before.size
   proved require if solution.blocker is some(blocker) { 0 <= blocker < before.size }
 
   Outcome {
@@ -643,11 +646,13 @@ fn stop_at(points: [Marker], index: Int) -> Stop {
 
 // The markers that moved between two layouts. That leaves out the boundaries.
 fn shifts(before: [Marker], after: [Marker]) -> List<Shift> {
-  proved require before.size == after.size
+  proved require before.size == after.size >= 2
   claim result == changes(before, after)
 
   var moved = List<Shift>()
   for i in 1..before.size - 1 {
+    invariant moved == changes(before[..i + 1], after)
+
     point = before[i]
     if after[i].position != point.position {
       moved.push(Shift { id: point.id, from: point.position, to: after[i].position })

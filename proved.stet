@@ -98,6 +98,30 @@ pub fn boundary_drag_ends_as_move_does(
   dragged == moved
 }
 
+// Where a plain insert is accepted, making room leaves the track just the same.
+pub fn room_is_not_made_for_a_marker_that_fits(
+  track: Track,
+  position: Int,
+  before: Limits?,
+  after: Limits?,
+) -> Bool {
+  claim succeeds and result
+
+  var plain = copy track, roomy = copy track
+  id = plain.insert(position, before, after) catch _ { return true }
+  roomy.insert_making_room(position, before, after).id == id and roomy == plain
+}
+
+// The same goes for a plain change of limits.
+pub fn room_is_not_made_for_limits_that_fit(track: Track, gap: Gap, limits: Limits) -> Bool {
+  claim succeeds and result
+
+  var plain = copy track, roomy = copy track
+  plain.set_limits(gap, limits) catch _ { return true }
+  _ = roomy.set_limits_making_room(gap, limits)
+  roomy == plain
+}
+
 // One case for each call that the package exports, with any arguments.
 pub type Call =
   | new(Int, Int, Limits)

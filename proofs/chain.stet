@@ -28,6 +28,47 @@ spec fn can_span(gaps: [Limits], from: Int, to: Int, distance: Int) -> Bool {
   gaps[from..to].sum(gap => gap.narrowest()) <= distance <= gaps[from..to].sum(gap => gap.widest())
 }
 
+// Whether `locks` are on each side of the point at `index` with no lock between them, the gaps
+// between them can span them, and the only gaps that may not fit are those of them that it touches.
+spec fn can_mend(points: [Marker], gaps: [Limits], index: Int, locks: Locks) -> Bool {
+  Locks { left, right } = locks
+  is_legal_outside(points, gaps, max(left, index - 1), min(right, index + 1))
+    and 0 <= left <= index <= right < points.size
+    and points[left].is_locked
+    and points[right].is_locked
+    and (every i in left + 1..right { not points[i].is_locked })
+    and can_span(gaps, left, right, points[right].position - points[left].position)
+}
+
+// Whether a marker starts from a legal layout, between its own nearest locks.
+spec fn is_plain_move(points: [Marker], gaps: [Limits], index: Int, locks: Locks) -> Bool {
+  is_legal(points, gaps) and are_nearest(points, index, index, locks)
+}
+
+proof fn spans_add_up(gaps: [Limits], from: Int, middle: Int, to: Int) {
+  require 0 <= from <= middle <= to <= gaps.size
+  claim gaps[from..to].sum(gap => gap.narrowest())
+    == gaps[from..middle].sum(gap => gap.narrowest()) + gaps[middle..to].sum(gap => gap.narrowest())
+  claim gaps[from..to].sum(gap => gap.widest())
+    == gaps[from..middle].sum(gap => gap.widest()) + gaps[middle..to].sum(gap => gap.widest())
+}
+
+// No layout is legal unless the gaps between two locks can span them.
+proof fn layouts_span(points: [Marker], gaps: [Limits], index: Int, locks: Locks) {
+  require 0 <= locks.left <= locks.right < points.size, points.size == gaps.size + 1
+  require is_fixed(points, locks.left, index), is_fixed(points, locks.right, index)
+
+  spec distance = points[locks.right].position - points[locks.left].position
+
+  claim every other: List<Marker> {
+    if is_rearrangement(points, other, gaps, index) {
+      can_span(gaps, locks.left, locks.right, distance)
+    }
+  } by {
+    fitting_gaps_span(other, gaps, locks.left, locks.right)
+  }
+}
+
 proof fn fitting_gaps_span(points: [Marker], gaps: [Limits], from: Int, to: Int) {
   require points.size == gaps.size + 1, 0 <= from <= to < points.size
   require gaps_fit(points, gaps, from, to)
@@ -60,7 +101,7 @@ spec fn is_forced_from_right(before: [Marker], after: [Marker], gaps: [Limits], 
 }
 
 spec fn are_all_forced(before: [Marker], after: [Marker], gaps: [Limits], index: Int) -> Bool {
-  is_legal(before, gaps)
+  is_legal_outside(before, gaps, max(0, index - 1), min(gaps.size, index + 1))
     and after.size == before.size
     and 0 <= index < before.size
     and (every i in 0..index { is_forced_from_right(before, after, gaps, i) })
