@@ -118,7 +118,8 @@ pub spec fn is_blocked_by(
     }
 }
 
-// Whether `blocker` is only behind the point at `index` if there's slack before each lock ahead.
+// Whether `blocker` is only ahead of the point at `index` if there's no slack before it, and only
+// behind if there's slack before each lock ahead.
 pub spec fn blames_ahead_first(
   points: [Marker],
   gaps: [Limits],
@@ -127,6 +128,11 @@ pub spec fn blames_ahead_first(
   blocker: Int,
 ) -> Bool {
   position = points[index].position
+  is_ahead = if position < target { index < blocker } else { blocker < index }
+  if is_ahead {
+    return is_packed(points, gaps, min(index, blocker), max(index, blocker))
+  }
+
   every lock, point in points {
     is_passed_over_on_right = position < target and blocker < index < lock
     is_passed_over_on_left = target < position and lock < index < blocker

@@ -122,6 +122,28 @@ pub fn room_is_not_made_for_limits_that_fit(track: Track, gap: Gap, limits: Limi
   roomy == plain
 }
 
+// After making room, a move toward the marker's place is stopped by just what the result named.
+pub fn insert_names_what_stops_a_move(
+  edit track: Track,
+  position: Int,
+  before: Limits?,
+  after: Limits?,
+) -> Bool {
+  claim succeeds and result
+
+  added = track.insert_making_room(position, before, after) catch _ { return true }
+  track.move_to(added.id, position).stopped_by == added.stopped_by
+}
+
+pub fn new_limits_name_what_stops_a_move(edit track: Track, gap: Gap, limits: Limits) -> Bool {
+  claim succeeds and result
+
+  :before(id) | :after(id) = gap
+  home = track.get(id)?.position else return true
+  outcome = track.set_limits_making_room(gap, limits) catch _ { return true }
+  track.move_to(id, home).stopped_by == outcome.stopped_by
+}
+
 // One case for each call that the package exports, with any arguments.
 pub type Call =
   | new(Int, Int, Limits)

@@ -78,13 +78,16 @@ proof fn fitting_gaps_span(points: [Marker], gaps: [Limits], from: Int, to: Int)
 
 proof fn packed_gaps_span(points: [Marker], gaps: [Limits], from: Int, to: Int) {
   require points.size == gaps.size + 1, 0 <= from <= to < points.size
-  claim if is_packed(points, gaps, from, to) {
-    points[to].position - points[from].position == gaps[from..to].sum(gap => gap.narrowest())
-  }
+  require gaps_fit(points, gaps, from, to)
+  claim is_packed(points, gaps, from, to)
+    == (points[to].position - points[from].position == gaps[from..to].sum(gap => gap.narrowest()))
 
   decreases to - from
 
-  if from < to { packed_gaps_span(points, gaps, from, to - 1) }
+  if from < to {
+    packed_gaps_span(points, gaps, from, to - 1)
+    fitting_gaps_span(points, gaps, from, to - 1)
+  }
 }
 
 // Whether the point at `i` stayed put, or was only pushed or pulled by the one on its left.
