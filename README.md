@@ -29,7 +29,7 @@ fn main() {
 }
 ```
 
-demo/main.stet drags a pane divider, and draws each step:
+demo/main.stet drags a pane divider, resizes the window and squeezes in another divider, and draws each step:
 
     [........a........b.........c..........D......] inner panes are 4 to 14 wide, and d is locked
     [........a............b.....c..........D......] drag b to 21: moved b
@@ -37,28 +37,40 @@ demo/main.stet drags a pane divider, and draws each step:
     [................a.............b...c...D......] drag b to 44: moved a, b, c; stopped by the lock on d
     [......a...b.............c.............D......] drag b to 0: moved a, b, c; stopped by the lock on d
     [........a........b.........c..........D......] drag b to 17: moved a, b, c
+    The gesture left 0 dividers out of place.
+    [........A........b.........c..........d......] now a is locked instead
+    [........A...b...c...d] resize to 10: moved b, c, d; stopped by the lock on a
+    [........A........b....c...d] resize to 26: moved b, c, d
+    [........A.....b...e...c...d] insert e at 20: moved b; stopped by the right edge
 
-For Python, build a wheel with `stet build --lib python -o dist/python`. hosts/python/test_markers.py shows the same calls there. A shift's `from` is spelled `from_`. Only `too_narrow` and `too_wide` can be named in an `except`, so for other refusals catch `Refusal` and compare it, as in `error == Refusal.no_drag`.
+For Python, build a wheel with `stet build --lib python -o dist/python`. hosts/python/test_markers.py shows the same calls there. A shift's `from` is spelled `from_`. Only `too_narrow`, `too_wide`, `too_close` and `too_far_apart` can be named in an `except`, and the last two have their stops in `error.args`. For other refusals, catch `Refusal` and compare it, as in `error == Refusal.no_drag`.
 
 ## Calls
 | Call | What it does |
 |-|-|
 | `Track.new(start, end, spacing)` | Makes an empty track. The boundaries are inclusive, and can be any Ints. `spacing` is the limits that gaps between markers start with, and by default there are none. |
 | `insert(position, before, after)` | Adds a marker and returns its id. `before` and `after` are optional limits for the gaps beside it. |
+| `insert_making_room(position, before, after)` | Like `insert`, but pushes or pulls other markers. The new one lands as near to `position` as it can. |
 | `remove(id, joined)` | Removes a marker, even a locked one. `joined` is optional limits for the gap that's left. |
 | `set_limits(gap, limits)` | Sets the limits of the gap `:before(id)` or `:after(id)`, which may reach to a boundary. |
+| `set_limits_making_room(gap, limits)` | Like `set_limits`, but pushes or pulls markers. The gap's far side gives way first, and the marker that names it moves only if it must. |
 | `lock(id)`, `unlock(id)` | Holds a marker in place, or lets it go. |
 | `move_to(id, target)` | Moves a marker in one step, as for an arrow key or a typed value. Neighbors stay where they're carried. |
-| `begin_drag(id)`, `drag_to(target)` | Moves a marker in a gesture. Each step is worked out from where the gesture began, so neighbors go back as the pointer does. |
-| `end_drag()`, `cancel_drag()` | Ends the gesture. `end_drag` returns what the whole gesture moved. `cancel_drag` undoes it, and returns what moved back. |
-| `markers()`, `get(id)`, `limits(gap)`, `all_limits()`, `start()`, `end()`, `dragged()` | Read the track. |
+| `move_boundary(boundary, target)` | Moves `:start` or `:end` in one step, inward or outward. The other boundary stays. They may meet, but never cross. |
+| `begin_drag(id)`, `begin_boundary_drag(boundary)`, `drag_to(target)` | Moves a marker or boundary in a gesture. Each step is worked out from where the gesture began, so neighbors go back as the pointer does. |
+| `end_drag()`, `cancel_drag()` | Ends the gesture. `end_drag` returns the markers that the whole gesture moved. `cancel_drag` undoes it, boundary included, and returns the markers that moved back. |
+| `markers()`, `get(id)`, `limits(gap)`, `all_limits()`, `start()`, `end()`, `dragged()`, `dragged_boundary()` | Read the track. While a boundary is held, `dragged()` is none, so ask both to tell whether a gesture is under way. |
 
-`move_to` and `drag_to` return an `Outcome`:
-- `position` is where the marker ended up.
-- `moved` has the `id`, `from` and `to` of each marker that this call moved, in order.
-- `stopped_by` is `:lock(id)`, `:start` or `:end`, or none if the marker reached its target.
+`move_to`, `move_boundary`, `drag_to` and `set_limits_making_room` return an `Outcome`:
+- `position` is where the marker or boundary ended up.
+- `moved` has the `id`, `from` and `to` of each marker that this call moved, in order. It never lists a boundary.
+- `stopped_by` is `:lock(id)`, `:start` or `:end`, or none if the target was reached. For `set_limits_making_room`, the target is where the marker that names the gap stood.
 
-Only moves push markers. `insert`, `remove` and `set_limits` fail with a `Refusal` if a gap would break its limits, and during a gesture every other edit is refused. Unless you give other limits:
+`insert_making_room` returns an `Insertion`, which has those fields and the new marker's `id`. Its `moved` lists only the other markers.
+
+Making room never moves a boundary or a locked marker. If no legal layout exists, it fails with `:too_close(before, after)` or `:too_far_apart(before, after)`, which hold the nearest lock or boundary on each side of the gap.
+
+A plain `insert`, `remove` or `set_limits` never pushes, and fails with a `Refusal` if a gap would break its limits. During a gesture every other change is refused. Unless you give other limits:
 - Both halves of a split gap keep its limits. But a boundary's limits stay at the boundary, and the half between two markers gets `spacing`.
 - A joined gap keeps the limits of the half that touched a boundary, or else of the earlier half. Removing the only marker leaves no limits.
 
@@ -66,27 +78,34 @@ Use an id only with the track that it came from. Every track numbers its markers
 
 `Limits { min, max }` are inclusive, and either can be left out. A negative `min`, or a `max` below it, is a caller's bug and panics, so pass numbers that a user typed through `Limits.checked(min, max)`, which returns none for those.
 
-A call takes at most time in proportion to the number of markers. A drag step took 5 µs with 1,000 markers, and 7 ms with a million. Finding a marker by its id takes a search, so a call for each marker adds up: setting every gap's limits took 0.04 s with 10,000 markers, and 19 s with 200,000. To load a long track quickly, insert its markers from the start, and pass their limits to `insert`.
+A call takes at most time in proportion to the number of markers. A drag step took 5 µs with 1,000 markers, and 7 ms with a million. Finding a marker by its id takes a search, so a call for each marker adds up: setting every gap's limits took 0.04 s with 10,000 markers, and 19 s with 200,000. To load a long track quickly, insert its markers from the start, and pass their limits to a plain `insert`. Making room goes over the whole track even if nothing has to move, and took under 1 ms with 10,000 markers and 65 ms with a million.
 
 ## What's proved
 These hold for every track, however long, and every request.
 
 Any call:
 - Markers stay in order between the boundaries, and every gap stays within its limits.
-- No call moves a locked marker or a boundary.
+- No call moves a locked marker. A boundary is moved only by `move_boundary` for that boundary, or by a gesture that holds it.
 - A refused call changes nothing. Its `Refusal` gives the true reason, and `:too_narrow` and `:too_wide` carry the limits of the first gap that would break them.
 - A removed marker's id never names a marker on that track again.
 - Every call ends, and none panics until a track runs out of ids, after 2^56 inserts.
 
 Moves and gestures:
-- A marker reaches its target if any legal layout allows it, and otherwise the nearest point that one does.
+- A marker or boundary reaches its target if any legal layout allows it, and otherwise the nearest point that one does.
 - No legal layout that puts it there moves any neighbor less. In a gesture, that's measured from where the gesture began.
-- Dragging away and back within one gesture restores the track exactly, and so does canceling. A gesture leaves the markers where one move to its last target would.
-- `moved` lists exactly the markers that moved. `stopped_by` is there exactly when the marker fell short, and names a lock or boundary that would have stopped it there by itself. One behind the marker is named only if there's still slack before each one ahead.
+- Dragging away and back within one gesture restores the track exactly, and so does canceling. A gesture leaves the markers and boundaries where one move to its last target would.
+- `moved` lists exactly the markers that moved. `stopped_by` is there exactly when the move fell short, and names a lock or boundary that would have stopped it there by itself. One behind the marker is named only if there's still slack before each one ahead.
 - A move changes no lock and no limits.
-- `move_to` and `begin_drag` are refused only for an unknown marker or during a gesture, and `drag_to`, `end_drag` and `cancel_drag` only outside one.
+- `move_to` and `begin_drag` are refused only for an unknown marker or during a gesture, `move_boundary` and `begin_boundary_drag` only during a gesture, and `drag_to`, `end_drag` and `cancel_drag` only outside one.
 
-Edits:
+Making room:
+- A new marker gets the same place in the order, and the gaps get the same limits, as with the plain call. No other limits change, and no id or lock does.
+- The marker ends up at its place (the asked position, or where it stood) if any legal layout allows it, and otherwise at the nearest point that one does. No legal layout that puts it there moves any neighbor less.
+- `moved` lists exactly the markers that moved, apart from a new one. `stopped_by` is there exactly when the marker missed its place, and is what `move_to` would then name for a move to that place.
+- If the plain call would be accepted, the track ends up just as it would after that call.
+- It's refused for a gesture first, then for an unknown marker or a position off the track, and otherwise only if no legal layout exists. That refusal names the nearest lock or boundary on each side, and they're really closer than the minimums between them add up to, or farther apart than the maximums do.
+
+Plain edits:
 - Outside a gesture, `insert`, `remove` and `set_limits` are accepted exactly when any marker that they name is on the track, and every gap would be within its limits afterward. For `insert`, that's with the new marker after any others at its position.
 - They move no marker and change no lock. The gaps that they split, join or name get the limits described above, and every other gap keeps its own.
 - `lock` and `unlock` are refused only for an unknown marker or during a gesture, and change nothing but that marker's lock.
@@ -101,8 +120,8 @@ The proofs stop at the package's Stet calls. They don't cover the code that pass
 ## What's only tested
 - That `spacing` has no limits by default.
 - The wording of a refusal's message, and the demo.
-- Calls from Python, including a drag of 200,000 markers, and threads that share a track. C, Go, Rust, JavaScript and Wasm have only been tried by hand.
+- Calls from Python, including a drag, a resize and making room among 200,000 markers, and threads that share a track. C, Go, Rust, JavaScript and Wasm have only been tried by hand. For the first three, the calls that move a boundary or make room have been built but not run.
 
 The times above were measured by hand, and no test checks them.
 
-In case a claim shares a mistake with the code, tests also compare the package with a separate model. For moves it tries every layout of a short track, and edits are tried at every place on a track of 20 markers too.
+In case a claim shares a mistake with the code, tests also compare the package with a separate model. For moves and making room it tries every layout of a short track, and plain edits are tried at every place on a track of 20 markers too.

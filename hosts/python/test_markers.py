@@ -90,7 +90,7 @@ class TrackTest(unittest.TestCase):
             self.assertEqual(caught.exception, Refusal.too_close(Stop.start, Stop.lock(red)))
             with self.assertRaises(Refusal.too_far_apart) as caught:
                 track.set_limits_making_room(Gap.after(red), Limits(max=69))
-            self.assertEqual(caught.exception, Refusal.too_far_apart(Stop.lock(red), Stop.end))
+            self.assertEqual(caught.exception.args, (Stop.lock(red), Stop.end))
 
     def test_room_is_made_all_along_a_long_track(self):
         count = 200_000
