@@ -1,7 +1,11 @@
 # Notes
 
 ## Open questions about the spec
-None.
+- What should putting back do when a listed marker can't legally go back? The ticket "Undo a move"
+  says that each one goes back, and lists no refusal for this. But after a later change, that could
+  move a locked marker, leave one outside the boundaries, reorder them or break a gap's limits.
+  Rules 1 and 2 come first, so for now the whole request is refused. Going back only part of the
+  way, or pushing other markers, would leave a layout that the user never had or asked for.
 
 ## Rules that must always hold
 1. My markers stay in order between the boundaries, and every gap stays within its limits.
@@ -21,6 +25,11 @@ None.
 12. A boundary moves only when I move or drag that boundary.
 13. If a plain edit would be accepted, making room leaves the track just as that edit would.
 14. There's one gesture at a time, and during it every other change is refused.
+15. If I move or drag a marker, and straight away put back what that move or whole gesture reported,
+    the track is exactly as it was. If I then put back that result, it's exactly as the move left
+    it.
+16. Putting back sends every listed marker to where its first entry came from, or else is refused.
+    It moves nothing else.
 
 ## Other rules
 - The space beside a boundary is a gap. It has no limits until the user sets some.
@@ -39,10 +48,14 @@ None.
 - When room is made for a gap's limits, the marker that names the gap stays still if any legal
   layout allows that, and otherwise moves the least that it can. If it's locked, the gap's far side
   still gives way, and it counts as the nearest lock on its own side.
-- If there are several reasons to refuse a request, a gesture comes first, then an unknown marker or
-  a position outside the track, and then the limits. A plain edit's refusal carries the limits of
-  the first gap from the start that would break them. One for making room carries the nearest lock
-  or boundary on each side of the gap, the earlier one first.
+- Putting back is judged only by the layout that it would leave. A listed marker that's locked is no
+  obstacle if it's already where it came from.
+- Putting back 20,000 markers takes under a second. The track keeps no history.
+- If there are several reasons to refuse a request, a gesture comes first, then an unknown marker, a
+  position outside the track, a locked marker that would be put back, and last the limits. A refusal
+  for a lock names the first from the start. One for a plain edit or for putting back carries the
+  limits of the first gap from the start that would break them. One for making room carries the
+  nearest lock or boundary on each side of the gap, the earlier one first.
 - If the lock or boundary ahead and the one behind stop a marker at the same point, the one ahead is
   named. If a lock and the other boundary stop a boundary at the same point, the lock is named.
   Whatever lands exactly on its target wasn't stopped, even if it could go no farther.
