@@ -60,6 +60,8 @@ pub type Refusal =
   // No room can be made. These hold the nearest lock or boundary before the gap, and after it.
   | too_close(Stop, Stop)
   | too_far_apart(Stop, Stop)
+  // Putting back would move this marker, which is locked.
+  | locked(MarkerId)
 
 Refusal is Shown {
   fn text(self) -> Text {
@@ -73,6 +75,7 @@ Refusal is Shown {
       :no_drag => "no marker is being dragged"
       :too_close(_, _) => "the locks or boundaries on each side of the gap are too close together"
       :too_far_apart(_, _) => "the locks or boundaries on each side of the gap are too far apart"
+      :locked(_) => "a locked marker would have to move"
     }
   }
 }
@@ -612,6 +615,52 @@ export fn Track.cancel_drag(edit self) -> List<Shift> fails Refusal {
   moved = shifts(@points, drag.origin)
   @points = take drag.origin
   moved
+}
+
+// Undoes a move, given the markers that it moved. Each goes back to the `from` of its first entry,
+// all in one step, and nothing else moves. Returns the markers that went back, so putting those
+// back is a redo.
+//
+// The track may have changed since the move, so this is refused if it would move a locked marker or
+// leave a layout that isn't legal.
+export fn Track.put_back(edit self, moved: [Shift]) -> List<Shift> fails Refusal {
+  @refuse_during_drag()
+  points = @plan_put_back(moved)
+  @check_layout(points)
+  went_back = shifts(@points, points)
+  @points = points
+  went_back
+}
+
+// Returns the points with each listed marker where it came from, which may not be legal.
+fn Track.plan_put_back(self, moved: [Shift]) -> List<Marker> fails Refusal {
+  // A search of the track for each entry would be too slow for a long list.
+  var origins = Map<MarkerId, Int>()
+  for shift in moved {
+    if not origins.has(shift.id) { origins[shift.id] = shift.from }
+  }
+
+  var points = copy @points
+  for i in 1..@gaps.size {
+    if origins.swap_remove(points[i].id) is some(origin) { points[i].position = origin }
+  }
+
+  if not origins.is_empty() { fail :unknown_marker }
+  points
+}
+
+// Refuses new positions for the track's points unless they're legal, and leave each lock in place.
+fn Track.check_layout(self, points: [Marker]) fails Refusal {
+  proved require points.size == @points.size
+
+  if points.any(point => not @start() <= point.position <= @end()) { fail :outside_track }
+  for i, point in @points {
+    if point.is_locked and points[i].position != point.position { fail :locked(point.id) }
+  }
+
+  for i, limits in @gaps {
+    check_gap(points[i].position, points[i + 1].position, limits)
+  }
 }
 
 // A gesture has to be able to go back to where it began, which a new marker, limit or lock could

@@ -1,6 +1,6 @@
 // Laws of the package, in the terms that a user of the package sees. This file is only
 // here for its proofs, and can't be imported.
-import ./markers { Boundary, Gap, Limits, MarkerId, Refusal, Track }
+import ./markers { Boundary, Gap, Limits, MarkerId, Refusal, Shift, Track }
 
 // On any track, each gap that a user can see is within the limits that they can see.
 pub proof fn gaps_are_within_limits(track: Track) {
@@ -161,6 +161,7 @@ pub type Call =
   | drag_to(Int)
   | end_drag
   | cancel_drag
+  | put_back(List<Shift>)
   | get(MarkerId)
   | limits(Gap)
   | read_all
@@ -189,6 +190,7 @@ pub fn no_call_panics(edit track: Track, call: Call) {
     :drag_to(target) => _ = track.drag_to(target)
     :end_drag => _ = track.end_drag()
     :cancel_drag => _ = track.cancel_drag()
+    :put_back(moved) => _ = track.put_back(moved)
     :get(id) => _ = track.get(id)
     :limits(gap) => _ = track.limits(gap)
     :read_all => {
