@@ -11,7 +11,7 @@ type Position = Int where start - 1 <= it <= end + 1
 type Width = Int where 0 <= it <= 3
 type SmallLimits { min: Width, slack: Width? }
 
-// A u8 picks one of the markers.
+// A u8 picks one of the markers, or one of the shifts that have been reported.
 type Step =
   | insert(Position, SmallLimits?, SmallLimits?)
   | insert_making_room(Position, SmallLimits?, SmallLimits?)
@@ -25,6 +25,8 @@ type Step =
   | move_boundary(Boundary, Position)
   | drag(u8, List<Position>, Ending)
   | drag_boundary(Boundary, List<Position>, Ending)
+  | put_back(List<(u8, Position)>)
+  | put_back_reported(u8)
 
 type Side = before | after
 type Ending = drop | cancel
@@ -35,6 +37,8 @@ type Model {
   spacing: Limits,
   markers: List<Marker> = [],
   gaps: List<Limits> = [Limits {}],
+  // Past shifts, oldest first, as a caller might keep them for undo.
+  reported: List<Shift> = [],
 }
 
 fn SmallLimits.limits(self) -> Limits {
@@ -133,6 +137,7 @@ fn Model.place(edit self, layout: [Int]) -> List<Shift> {
     if from != to { moved.push(Shift { id: @markers[i].id, from, to }) }
   }
 
+  @reported.extend(moved)
   moved
 }
 
@@ -322,6 +327,38 @@ fn Pair.drag_boundary(edit self, boundary: Boundary, targets: [Position], ending
   }
 }
 
+fn Pair.put_back(edit self, moved: [Shift]) {
+  var edited = copy @model, before = copy @track
+  went_back = edited.place(@model.markers.map(marker => {
+    moved.first_where(shift => shift.id == marker.id)?.from else marker.position
+  }))
+
+  is_unknown = moved.any(shift => @model.markers.all(marker => marker.id != shift.id))
+  locks = @model.markers.filter(marker => marker.is_locked).map(marker => marker.id)
+  refusal: Refusal? = if is_unknown {
+    :unknown_marker
+  } else if edited.fault() != :outside_track
+      and went_back.first_where(shift => locks.has(shift.id)) is some(shift) {
+    :locked(shift.id)
+  } else {
+    edited.fault()
+  }
+
+  if refusal is some(reason) {
+    expect @track.put_back(moved) fails reason
+    expect @track == before
+    return
+  }
+
+  expect @track.put_back(moved) == went_back
+  @model = edited
+  @compare()
+
+  var redone = copy @track
+  _ = redone.put_back(went_back)
+  expect redone == before
+}
+
 fn Pair.agree(edit self, refusal: Refusal?, take edited: Model) {
   expect refusal == edited.fault()
   if refusal is none { @model = edited }
@@ -388,6 +425,11 @@ fn Pair.apply(edit self, step: Step) {
       @drag(index, targets, ending)
     }
     :drag_boundary(boundary, targets, ending) => @drag_boundary(boundary, targets, ending)
+    :put_back(entries) => @put_back(entries.filter_map(((pick, from)) => {
+      Shift { id: (try @pick(pick)).1, from, to: end }
+    }))
+    :put_back_reported(pick) =>
+      @put_back(copy @model.reported[Int(pick) % (@model.reported.size + 1)..])
   }
 
   @compare()
@@ -470,6 +512,31 @@ test "making room for a marker agrees with the model, whatever the limits and lo
   }
 }
 
+test "putting three markers back anywhere agrees with the model, whatever their limits and locks" {
+  pair = each_short_pair()
+  for first in [start - 1, start, -2, -1, 0, 2] {
+    for second in [-2, 0, 1, 2, 4] {
+      for third in [0, 2, 3, 4, end, end + 1] {
+        var trial = copy pair
+        trial.apply(:put_back([(2, third), (0, first), (1, second), (2, first)]))
+      }
+    }
+  }
+}
+
+test "any moves are undone by putting back their lists, joined oldest first" (
+  spacing: SmallLimits,
+  first: [Position; 4],
+  moves: List<(u8, Position)>,
+) {
+  var pair = Pair.new(start, end, spacing.limits())
+  for position in first { pair.apply(:insert(position, none, none)) }
+  before = copy pair.track
+  for (pick, target) in moves { pair.apply(:move_to(pick, target)) }
+  pair.apply(:put_back_reported(0))
+  expect pair.track == before
+}
+
 // Returns 20 markers that are 1,000 apart, as are the boundaries beside them. No two gaps have the
 // same limits, so it shows if any are dropped or swapped. Every third marker is locked.
 fn long_pair() -> Pair {
@@ -523,4 +590,11 @@ test "a lock or an unlock anywhere on a long track agrees with the model" {
   var pair = long_pair()
   pick = u8(each(0..20))
   pair.apply(each(Step.lock(pick), Step.unlock(pick)))
+}
+
+test "putting back a marker anywhere on a long track agrees with the model" {
+  var pair = long_pair()
+  Marker { id, position, .. } = pair.model.markers[each(0..20)]
+  offset = each(-1_001, -950, -500, 0, 500, 950, 1_001)
+  pair.put_back([Shift { id, from: position + offset, to: position }])
 }
