@@ -29,7 +29,7 @@ fn main() {
 }
 ```
 
-demo/main.stet drags a pane divider, resizes the window and squeezes in another divider, and draws each step:
+demo/main.stet drags a pane divider, resizes the window, squeezes in another divider and undoes a move, and draws each step:
 
     [........a........b.........c..........D......] inner panes are 4 to 14 wide, and d is locked
     [........a............b.....c..........D......] drag b to 21: moved b
@@ -42,6 +42,9 @@ demo/main.stet drags a pane divider, resizes the window and squeezes in another 
     [........A...b...c...d] resize to 10: moved b, c, d; stopped by the lock on a
     [........A........b....c...d] resize to 26: moved b, c, d
     [........A.....b...e...c...d] insert e at 20: moved b; stopped by the right edge
+    [........A...b...e...c...d..] move d to 24: moved b, e, c, d
+    [........A.....b...e...c...d] undo: moved b, e, c, d
+    [........A...b...e...c...d..] redo: moved b, e, c, d
 
 For Python, build a wheel with `stet build --lib python -o dist/python`. hosts/python/test_markers.py shows the same calls there. A shift's `from` is spelled `from_`. Only `too_narrow`, `too_wide`, `too_close` and `too_far_apart` can be named in an `except`, and the last two have their stops in `error.args`. For other refusals, catch `Refusal` and compare it, as in `error == Refusal.no_drag`.
 

@@ -1,5 +1,5 @@
 // A program that uses the package. It drags one of a window's pane dividers about, resizes the
-// window and squeezes in another divider, and draws each step.
+// window, squeezes in another divider and undoes a move, and draws each step.
 import markers { Limits, MarkerId, Shift, Stop, Track }
 
 type Window { track: Track, names: Map<MarkerId, Text> = Map() }
@@ -64,4 +64,11 @@ fn main() {
   added = window.track.insert_making_room(20)
   window.names[added.id] = "e"
   window.draw("insert e at 20: {window.describe(added.moved, added.stopped_by)}")
+
+  squeezed = window.track.move_to(d, 24)
+  window.draw("move d to 24: {window.describe(squeezed.moved, squeezed.stopped_by)}")
+  undone = window.track.put_back(squeezed.moved)
+  window.draw("undo: {window.describe(undone, none)}")
+  redone = window.track.put_back(undone)
+  window.draw("redo: {window.describe(redone, none)}")
 }

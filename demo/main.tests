@@ -16,5 +16,8 @@ test "the dividers are pushed, pulled, stopped and restored" {
     "[........A...b...c...d] resize to 10: moved b, c, d; stopped by the lock on a",
     "[........A........b....c...d] resize to 26: moved b, c, d",
     "[........A.....b...e...c...d] insert e at 20: moved b; stopped by the right edge",
+    "[........A...b...e...c...d..] move d to 24: moved b, e, c, d",
+    "[........A.....b...e...c...d] undo: moved b, e, c, d",
+    "[........A...b...e...c...d..] redo: moved b, e, c, d",
   ]
 }
