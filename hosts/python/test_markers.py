@@ -1,4 +1,5 @@
 import random
+import time
 import unittest
 from concurrent.futures import ThreadPoolExecutor
 
@@ -105,3 +106,48 @@ class TrackTest(unittest.TestCase):
             outcome = track.move_boundary(Boundary.start, end)
             self.assertEqual((outcome.stopped_by, len(outcome.moved)), (Stop.end, count + 1))
             self.assertEqual(track.start(), end - count * 10 - 10)
+
+    def test_a_refusal_to_put_back_names_the_lock(self):
+        with Track(0, 100) as track:
+            red = track.insert(20)
+            moved = track.move_to(red, 30).moved
+            track.lock(red)
+            with self.assertRaises(Refusal.locked) as caught:
+                track.put_back(moved)
+            self.assertEqual(caught.exception, Refusal.locked(red))
+            self.assertEqual(positions(track), [30])
+
+    def test_no_thread_sees_a_move_half_put_back(self):
+        with Track(0, 10_000, Limits(min=10)) as track:
+            ids = [track.insert(at) for at in range(0, 1000, 10)]
+            before = positions(track)
+            moved = track.move_to(ids[0], 5000).moved
+            after = positions(track)
+            undone = track.put_back(moved)
+
+            def put_back_often(shifts):
+                for _ in range(500):
+                    self.assertIn(track.put_back(shifts), ([], moved, undone))
+                    self.assertIn(positions(track), (before, after))
+
+            with ThreadPoolExecutor(4) as pool:
+                list(pool.map(put_back_often, [moved, undone] * 2))
+
+    def test_a_long_move_is_undone_and_redone(self):
+        count = 200_000
+        with Track(0, count * 20, Limits(min=10)) as track:
+            ids = [track.insert(at * 10) for at in range(count)]
+            moved = track.move_to(ids[0], count).moved
+            undone = track.put_back(random.Random(1).sample(moved, count))
+            self.assertEqual(positions(track), list(range(0, count * 10, 10)))
+            self.assertEqual(track.put_back(undone), moved)
+
+    def test_20_000_markers_are_put_back_in_under_a_second(self):
+        count = 20_000
+        with Track(0, count * 20, Limits(min=10)) as track:
+            ids = [track.insert(at * 10) for at in range(count)]
+            moved = track.move_to(ids[0], count).moved
+            began = time.process_time()
+            undone = track.put_back(moved)
+            self.assertLess(time.process_time() - began, 1)
+            self.assertEqual(len(undone), count)
