@@ -624,6 +624,27 @@ export fn Track.cancel_drag(edit self) -> List<Shift> fails Refusal {
 // The track may have changed since the move, so this is refused if it would move a locked marker or
 // leave a layout that isn't legal.
 export fn Track.put_back(edit self, moved: [Shift]) -> List<Shift> fails Refusal {
+  spec restored = (old self).with_origins(moved)
+  spec is_idle_and_known = old @drag is none and (old self).has_all(moved)
+
+  claim succeeds
+    == (is_idle_and_known
+      and chain.is_legal(restored, @gaps)
+      and keeps_locks(old @points, restored))
+  claim if fails reason {
+    if is_idle_and_known {
+      reason.is_first_fault(old @points, restored, @gaps)
+    } else {
+      reason == (old self).busy_or_unknown()
+    }
+  }
+
+  claim if fails { identical(self, old self) }
+  claim identical(self, Track { ..old self, points: @points })
+  claim if succeeds {
+    @points == restored and result == changes(old @points, @points)
+  }
+
   @refuse_during_drag()
   points = @plan_put_back(moved)
   @check_layout(points)
@@ -634,15 +655,35 @@ export fn Track.put_back(edit self, moved: [Shift]) -> List<Shift> fails Refusal
 
 // Returns the points with each listed marker where it came from, which may not be legal.
 fn Track.plan_put_back(self, moved: [Shift]) -> List<Marker> fails Refusal {
+  claim if @has_all(moved) { succeeds } else { fails :unknown_marker }
+  claim if succeeds { result == @with_origins(moved) }
+
   // A search of the track for each entry would be too slow for a long list.
   var origins = Map<MarkerId, Int>()
-  for shift in moved {
+  for done, shift in moved {
+    invariant every id: MarkerId { origins.get(id) == origin_in(moved[..done], id) }
+
     if not origins.has(shift.id) { origins[shift.id] = shift.from }
   }
 
   var points = copy @points
   for i in 1..@gaps.size {
+    invariant points == @with_origins(moved)[..i] + @points[i..]
+    invariant every id: MarkerId {
+      origins.get(id)
+        == if @points[1..i].any(point => point.id == id) { none } else { origin_in(moved, id) }
+    }
+
     if origins.swap_remove(points[i].id) is some(origin) { points[i].position = origin }
+  }
+
+  // What's left is the listed markers that aren't on the track.
+  prove every shift in moved {
+    origins.has(shift.id) == @markers().all(marker => marker.id != shift.id)
+  }
+
+  prove every id, _ in origins {
+    origins.get(id) is not none and moved.any(shift => shift.id == id)
   }
 
   if not origins.is_empty() { fail :unknown_marker }
@@ -652,6 +693,9 @@ fn Track.plan_put_back(self, moved: [Shift]) -> List<Marker> fails Refusal {
 // Refuses new positions for the track's points unless they're legal, and leave each lock in place.
 fn Track.check_layout(self, points: [Marker]) fails Refusal {
   proved require points.size == @points.size
+  proved require points[0] == @points[0] and points[@gaps.size] == @points[@gaps.size]
+  claim succeeds == (chain.is_legal(points, @gaps) and keeps_locks(@points, points))
+  claim if fails reason { reason.is_first_fault(@points, points, @gaps) }
 
   if points.any(point => not @start() <= point.position <= @end()) { fail :outside_track }
   for i, point in @points {
@@ -805,6 +849,34 @@ spec fn with_join(gaps: [Limits], index: Int, joined: Limits?) -> [Limits] {
   gaps[..index - 1] + [limits] + gaps[index + 1..]
 }
 
+// Where a marker came from, by its first entry in `moved`.
+spec fn origin_in(moved: [Shift], id: MarkerId) -> Int? {
+  moved.first_where(shift => shift.id == id)?.from
+}
+
+// The points with each listed marker where it came from. The others and the boundaries stay.
+spec fn Track.with_origins(self, moved: [Shift]) -> [Marker] {
+  markers = @markers().map(marker => {
+    Marker { ..marker, position: origin_in(moved, marker.id) else marker.position }
+  })
+
+  [@points[0]] + markers + [@points[@gaps.size]]
+}
+
+// Whether every listed marker is on the track.
+spec fn Track.has_all(self, moved: [Shift]) -> Bool {
+  every shift in moved { @markers().any(marker => marker.id == shift.id) }
+}
+
+// Whether each locked point in `before` is at the same position in `after`.
+spec fn keeps_locks(before: [Marker], after: [Marker]) -> Bool {
+  require before.size <= after.size
+
+  every i, point in before {
+    if point.is_locked { after[i].position == point.position }
+  }
+}
+
 // Whether the counter has passed an id, and no marker has it.
 spec fn Track.has_retired(self, id: MarkerId) -> Bool { Int(id) <= @last_id and @get(id) is none }
 
@@ -822,6 +894,25 @@ spec fn Refusal.is_first_misfit(self, points: [Marker], gaps: [Limits]) -> Bool 
     not limits.allows(width)
       and self == (if width < limits.min { :too_narrow(limits) } else { :too_wide(limits) })
       and every i in 0..at { gaps[i].allows(points[i + 1].position - points[i].position) }
+  }
+}
+
+// Whether this is the first reason not to go from one layout to another: a marker off the track,
+// then the first locked one that would move, and then the first gap that would break its limits.
+spec fn Refusal.is_first_fault(self, before: [Marker], after: [Marker], gaps: [Limits]) -> Bool {
+  require before.size == after.size == gaps.size + 1
+
+  is_on_track = every point in after {
+    before[0].position <= point.position <= before[gaps.size].position
+  }
+
+  if not is_on_track { return self == :outside_track }
+  if keeps_locks(before, after) { return @is_first_misfit(after, gaps) }
+  any i in 1..gaps.size {
+    self == :locked(before[i].id)
+      and before[i].is_locked
+      and after[i].position != before[i].position
+      and keeps_locks(before[..i], after)
   }
 }
 
