@@ -144,6 +144,50 @@ pub fn new_limits_name_what_stops_a_move(edit track: Track, gap: Gap, limits: Li
   track.move_to(id, home).stopped_by == outcome.stopped_by
 }
 
+// Putting back what a move reported restores the track exactly, and putting back that result leaves
+// it exactly as the move did.
+pub fn undo_and_redo_a_move(track: Track, id: MarkerId, target: Int) -> Bool {
+  claim if is_idle(track) and track.get(id) is not none { succeeds and result }
+
+  var edited = copy track
+  moved = edited.move_to(id, target).moved
+  after = copy edited
+  proof edited.changes_lead_back(track)
+  undone = edited.put_back(moved)
+  if edited != track { return false }
+  proof edited.changes_lead_back(after)
+  _ = edited.put_back(undone)
+  edited == after
+}
+
+// The same goes for a whole gesture, wherever the pointer went.
+pub fn undo_and_redo_a_drag(track: Track, id: MarkerId, targets: [Int]) -> Bool {
+  claim if is_idle(track) and track.get(id) is not none { succeeds and result }
+
+  var edited = copy track
+  edited.begin_drag(id)
+  for target in targets { _ = edited.drag_to(target) }
+  moved = edited.end_drag()
+  after = copy edited
+  proof edited.changes_lead_back(track)
+  undone = edited.put_back(moved)
+  if edited != track { return false }
+  proof edited.changes_lead_back(after)
+  _ = edited.put_back(undone)
+  edited == after
+}
+
+// Whatever list was put back, putting back the result is accepted, and restores the track exactly.
+pub fn redo_any_put_back(track: Track, moved: [Shift]) -> Bool {
+  claim succeeds and result
+
+  var edited = copy track
+  undone = edited.put_back(moved) catch _ { return true }
+  proof edited.changes_lead_back(track)
+  _ = edited.put_back(undone)
+  edited == track
+}
+
 // One case for each call that the package exports, with any arguments.
 pub type Call =
   | new(Int, Int, Limits)

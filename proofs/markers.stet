@@ -1,4 +1,4 @@
-// The lemma that helps to prove the track's claims.
+// The lemmas that help to prove the track's claims.
 part of markers
 
 // The markers are in order, so a binary search finds the gap that a position is in.
@@ -9,4 +9,46 @@ proof fn Track.finds_gap(self, position: Int, split: Int) {
   claim split == @gap_at(position)
 
   prove @markers()[..split].count(marker => marker.position <= position) == split
+}
+
+// The shifts between two layouts name only markers of those layouts, and each says where its marker
+// was. A marker that has none didn't move.
+proof fn changes_give_origins(before: [Marker], after: [Marker]) {
+  require 2 <= before.size <= after.size
+  require every i in 1..before.size - 1 {
+    every j in 1..i { before[i].id != before[j].id }
+  }
+
+  claim every shift in changes(before, after) {
+    any i in 1..before.size - 1 {
+      before[i].id == shift.id and before[i].position == shift.from
+    }
+  }
+
+  claim every i in 1..before.size - 1 {
+    (origin_in(changes(before, after), before[i].id) else after[i].position) == before[i].position
+  }
+
+  decreases before.size
+
+  if before.size > 2 { changes_give_origins(before[..before.size - 1], after) }
+}
+
+// Whether two layouts differ only in their markers' positions.
+spec fn have_same_markers(before: [Marker], after: [Marker]) -> Bool {
+  before.size == after.size >= 2
+    and before[0] == after[0]
+    and before[before.size - 1] == after[before.size - 1]
+    and every i, point in before {
+      after[i].id == point.id and after[i].is_locked == point.is_locked
+    }
+}
+
+// Putting back the shifts from an earlier layout gives that layout.
+internal proof fn Track.changes_lead_back(self, earlier: Track) {
+  require have_same_markers(earlier.points, @points)
+  claim @has_all(changes(earlier.points, @points))
+  claim @with_origins(changes(earlier.points, @points)) == earlier.points
+
+  changes_give_origins(earlier.points, @points)
 }
