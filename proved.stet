@@ -188,6 +188,24 @@ pub fn redo_any_put_back(track: Track, moved: [Shift]) -> Bool {
   edited == track
 }
 
+// The lists from any number of moves, joined oldest first, undo them all.
+pub fn undo_many_moves(track: Track, moves: [(MarkerId, Int)]) -> Bool {
+  claim if is_idle(track) { succeeds and result }
+
+  var edited = copy track, history = List<Shift>()
+  for (id, target) in moves {
+    invariant edited.goes_back_to(track, history)
+
+    spec before = edited
+    outcome = edited.move_to(id, target) catch _ { continue }
+    proof edited.joined_changes_lead_back(before, track, history)
+    history.extend(outcome.moved)
+  }
+
+  _ = edited.put_back(history)
+  edited == track
+}
+
 // One case for each call that the package exports, with any arguments.
 pub type Call =
   | new(Int, Int, Limits)

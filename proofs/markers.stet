@@ -52,3 +52,27 @@ internal proof fn Track.changes_lead_back(self, earlier: Track) {
 
   changes_give_origins(earlier.points, @points)
 }
+
+// Whether putting back `moved` would turn this track into an earlier one.
+internal spec fn Track.goes_back_to(self, earlier: Track, moved: [Shift]) -> Bool {
+  @has_all(moved)
+    and @with_origins(moved) == earlier.points
+    and have_same_markers(earlier.points, @points)
+    and keeps_locks(@points, earlier.points)
+    and (@gaps, @spacing, @last_id, @drag)
+      == (earlier.gaps, earlier.spacing, earlier.last_id, earlier.drag)
+}
+
+// A list that led back to `first` still does, once the shifts of a later move are joined to it.
+internal proof fn Track.joined_changes_lead_back(
+  self,
+  before: Track,
+  first: Track,
+  moved: [Shift],
+) {
+  require before.goes_back_to(first, moved), have_same_markers(before.points, @points)
+  claim @has_all(moved + changes(before.points, @points))
+  claim @with_origins(moved + changes(before.points, @points)) == first.points
+
+  @changes_lead_back(before)
+}
