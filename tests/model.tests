@@ -537,6 +537,19 @@ test "any moves are undone by putting back their lists, joined oldest first" (
   expect pair.track == before
 }
 
+test "a resize is undone by moving the boundary back, and then putting back the resize's list" {
+  pair = each_short_pair()
+  for boundary in Boundary.all {
+    for target in start - 5..=end + 5 {
+      var track = copy pair.track
+      moved = track.move_boundary(boundary, target).moved
+      _ = track.move_boundary(boundary, pair.model.edge(boundary))
+      _ = track.put_back(moved)
+      expect track == pair.track
+    }
+  }
+}
+
 // Returns 20 markers that are 1,000 apart, as are the boundaries beside them. No two gaps have the
 // same limits, so it shows if any are dropped or swapped. Every third marker is locked.
 fn long_pair() -> Pair {
