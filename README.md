@@ -46,7 +46,7 @@ demo/main.stet drags a pane divider, resizes the window, squeezes in another div
     [........A.....b...e...c...d] undo: moved b, e, c, d
     [........A...b...e...c...d..] redo: moved b, e, c, d
 
-For Python, build a wheel with `stet build --lib python -o dist/python`. hosts/python/test_markers.py shows the same calls there. A shift's `from` is spelled `from_`. Only `too_narrow`, `too_wide`, `too_close` and `too_far_apart` can be named in an `except`, and the last two have their stops in `error.args`. For other refusals, catch `Refusal` and compare it, as in `error == Refusal.no_drag`.
+For Python, build a wheel with `stet build --lib python -o dist/python`. hosts/python/test_markers.py shows the same calls there. A shift's `from` is spelled `from_`. Only `too_narrow`, `too_wide`, `locked`, `too_close` and `too_far_apart` can be named in an `except`, and the last two have their stops in `error.args`. For other refusals, catch `Refusal` and compare it, as in `error == Refusal.no_drag`.
 
 ## Calls
 | Call | What it does |
@@ -62,6 +62,7 @@ For Python, build a wheel with `stet build --lib python -o dist/python`. hosts/p
 | `move_boundary(boundary, target)` | Moves `:start` or `:end` in one step, inward or outward. The other boundary stays. They may meet, but never cross. |
 | `begin_drag(id)`, `begin_boundary_drag(boundary)`, `drag_to(target)` | Moves a marker or boundary in a gesture. Each step is worked out from where the gesture began, so neighbors go back as the pointer does. |
 | `end_drag()`, `cancel_drag()` | Ends the gesture. `end_drag` returns the markers that the whole gesture moved. `cancel_drag` undoes it, boundary included, and returns the markers that moved back. |
+| `put_back(moved)` | Undoes a move, given the list that it or `end_drag` returned. Returns the markers that went back, and putting those back is a redo. |
 | `markers()`, `get(id)`, `limits(gap)`, `all_limits()`, `start()`, `end()`, `dragged()`, `dragged_boundary()` | Read the track. While a boundary is held, `dragged()` is none, so ask both to tell whether a gesture is under way. |
 
 `move_to`, `move_boundary`, `drag_to` and `set_limits_making_room` return an `Outcome`:
@@ -73,6 +74,15 @@ For Python, build a wheel with `stet build --lib python -o dist/python`. hosts/p
 
 Making room never moves a boundary or a locked marker. If no legal layout exists, it fails with `:too_close(before, after)` or `:too_far_apart(before, after)`, which hold the nearest lock or boundary on each side of the gap.
 
+`put_back` sends each listed marker to its `from`, all in one step, even if it has moved again since. The list may be in any order. A marker's first entry counts, so the lists from several moves, joined oldest first, undo them all. The track keeps no history, so keep the lists yourself. Nothing else moves or changes: to undo a resize, move the boundary back first, and then put back the resize's list.
+
+If the track has changed since the move, there may be no legal way back. Then nothing moves, and `put_back` fails with the first of these that applies:
+- `:drag_in_progress` during a gesture, even for an empty list.
+- `:unknown_marker` if a listed marker isn't on the track.
+- `:outside_track` if one would land beyond a boundary.
+- `:locked(id)` if a locked marker would have to move.
+- `:too_narrow` or `:too_wide` if a gap would break its limits. Markers that would pass each other count as too narrow.
+
 A plain `insert`, `remove` or `set_limits` never pushes, and fails with a `Refusal` if a gap would break its limits. During a gesture every other change is refused. Unless you give other limits:
 - Both halves of a split gap keep its limits. But a boundary's limits stay at the boundary, and the half between two markers gets `spacing`.
 - A joined gap keeps the limits of the half that touched a boundary, or else of the earlier half. Removing the only marker leaves no limits.
@@ -81,7 +91,7 @@ Use an id only with the track that it came from. Every track numbers its markers
 
 `Limits { min, max }` are inclusive, and either can be left out. A negative `min`, or a `max` below it, is a caller's bug and panics, so pass numbers that a user typed through `Limits.checked(min, max)`, which returns none for those.
 
-A call takes at most time in proportion to the number of markers. A drag step took 5 µs with 1,000 markers, and 7 ms with a million. Finding a marker by its id takes a search, so a call for each marker adds up: setting every gap's limits took 0.04 s with 10,000 markers, and 19 s with 200,000. To load a long track quickly, insert its markers from the start, and pass their limits to a plain `insert`. Making room goes over the whole track even if nothing has to move, and took under 1 ms with 10,000 markers and 65 ms with a million.
+A call takes at most time in proportion to the number of markers, and for `put_back`, the length of its list. A drag step took 5 µs with 1,000 markers, and 7 ms with a million. Finding a marker by its id takes a search, so a call for each marker adds up: setting every gap's limits took 0.04 s with 10,000 markers, and 19 s with 200,000. To load a long track quickly, insert its markers from the start, and pass their limits to a plain `insert`. Making room goes over the whole track even if nothing has to move, and took under 1 ms with 10,000 markers and 65 ms with a million. From Python, putting back took 12 ms for 20,000 markers, and 1 to 2 s for a million.
 
 ## What's proved
 These hold for every track, however long, and every request.
@@ -108,6 +118,13 @@ Making room:
 - If the plain call would be accepted, the track ends up just as it would after that call.
 - It's refused for a gesture first, then for an unknown marker or a position off the track, and otherwise only if no legal layout exists. That refusal names the nearest lock or boundary on each side, and they're really closer than the minimums between them add up to, or farther apart than the maximums do.
 
+Putting back:
+- Each listed marker ends up at the `from` of its first entry, and nothing else changes. The result lists exactly the markers that moved, in order.
+- It's accepted exactly when there's no gesture, every listed marker is on the track, no locked marker would move, and the layout would be legal. Refusals come in the order given above, and `:locked` names the first such marker from the start.
+- Straight after a marker's move or whole gesture, putting back its list is accepted and restores the track exactly. Putting back that result leaves the track exactly as the move did.
+- Straight after any `put_back`, putting back its result is accepted and restores the track exactly.
+- The lists from any number of `move_to` calls in a row, joined oldest first, undo them all.
+
 Plain edits:
 - Outside a gesture, `insert`, `remove` and `set_limits` are accepted exactly when any marker that they name is on the track, and every gap would be within its limits afterward. For `insert`, that's with the new marker after any others at its position.
 - They move no marker and change no lock. The gaps that they split, join or name get the limits described above, and every other gap keeps its own.
@@ -123,8 +140,10 @@ The proofs stop at the package's Stet calls. They don't cover the code that pass
 ## What's only tested
 - That `spacing` has no limits by default.
 - The wording of a refusal's message, and the demo.
-- Calls from Python, including a drag, a resize and making room among 200,000 markers, and threads that share a track. C, Go, Rust, JavaScript and Wasm have only been tried by hand. For the first three, the calls that move a boundary or make room have been built but not run.
+- That a resize is undone by moving the boundary back, and then putting back its list.
+- That putting back 20,000 markers takes under a second.
+- Calls from Python, including a drag, a resize, making room and an undo among 200,000 markers, and threads that share a track. C, Go, Rust, JavaScript and Wasm have only been tried by hand. For the first three, the calls that move a boundary or make room have been built but not run.
 
-The times above were measured by hand, and no test checks them.
+The other times above were measured by hand, and no test checks them.
 
-In case a claim shares a mistake with the code, tests also compare the package with a separate model. For moves and making room it tries every layout of a short track, and plain edits are tried at every place on a track of 20 markers too.
+In case a claim shares a mistake with the code, tests also compare the package with a separate model. For moves and making room it tries every layout of a short track, and plain edits and putting back are tried at every place on a track of 20 markers too.
