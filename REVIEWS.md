@@ -1,0 +1,22 @@
+# Reviews
+
+## 2027-01-09, at 9e1193b
+No bug found.
+
+### What I tried
+- 480,000 random requests of every kind, against a new model that works by narrowing each marker's range. They had ties, locks, fixed widths, stale and joined undo lists, and coordinates out to both ends of an Int. Every answer, refusal and layout matched from Python, C, Go and Rust. So did the 417,760 that fit a JavaScript number, from JavaScript and Wasm.
+- README's example as a package that another program adds, and the demo.
+- Bad arguments from Python and JavaScript, such as fractions, NaN, huge numbers and lists of the wrong thing. Each raised an error. Changing a result or an argument afterward didn't change the track in JavaScript or Wasm.
+- Putting back long lists that were shuffled, repeated, all at one coordinate or full of unknown ids. 20,000 markers took under 40 ms from Python, JavaScript and Wasm, and a million about 2 s from Python. A track's memory didn't grow over 9,000 moves and undos.
+
+### For the owner to decide
+None of these breaks a stated rule, but each could hurt a user. Unless it says otherwise, each starts from a track from 0 to 100, with a minimum spacing of 10, and A, B and C at 30, 45 and 80.
+
+1. **An undo list from another track silently moves the wrong marker.** Move C to 90, and put that list back on a second track, with no limits and markers at 5, 6 and 7. The one at 7 jumps to 80. A list that's kept after going back to a copy of a track does the same. README warns of this for ids, but an editor with one undo stack and several tracks could easily do it. Should ids be tied to their track?
+2. **A listed marker doesn't always go back.** Move A to 32, and then B to 10, which carries A to 0. Putting back the first move is refused as `too_narrow`, since A would pass B. The ticket says that it goes back "even if it has been moved again since", but that would break the order here. This is the open question in NOTES.md.
+3. **A resize, or making room, can't always be undone by its list alone, even straight away.** Move the end to 50 and put that back: `outside_track`. Insert at 35, making room, and put that back: `too_narrow`. The caller has to undo the boundary, insert or limits first. Should there be an undo for these?
+4. **Making room can be refused when there's room one place along.** With only two markers, locked at 40 and 55, an insert at 54 that makes room fails as `too_close`, though 65 is free.
+5. **Removing a marker can silently drop a limit.** With no spacing and markers at 20, 40, 60 and 80, give the gap from 40 to 60 a minimum of 15, and remove the marker at 40. The one at 60 can now be moved to 20.
+6. **JavaScript and Wasm accept coordinates that they can't give back.** On `new Track(0, 2n ** 60n)`, moving a marker to `2n ** 53n` makes the move and then throws `AnswerLost`, so its undo list is lost. `markers()` throws too, until the marker is moved back. Times in nanoseconds since 1970 are that large.
+7. **From C, invalid limits abort the process,** as in a plain `markers_Track_new` with a `min` of -5. Python and JavaScript raise an error instead. README says to pass typed numbers through `Limits.checked`.
+8. **A call for each marker takes quadratic time.** Inserting 100,000 markers from the end took 8 s, and removing them took 5 s. With 20,000, which is the size that NOTES.md asks for, each took 0.2 s.
