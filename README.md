@@ -94,34 +94,36 @@ Use an id only with the track that it came from. Every track numbers its markers
 A call takes at most time in proportion to the number of markers, and for `put_back`, the length of its list. A drag step took 5 µs with 1,000 markers, and 7 ms with a million. Finding a marker by its id takes a search, so a call for each marker adds up: setting every gap's limits took 0.04 s with 10,000 markers, and 19 s with 200,000. To load a long track quickly, insert its markers from the start, and pass their limits to a plain `insert`. Making room goes over the whole track even if nothing has to move, and took under 1 ms with 10,000 markers and 65 ms with a million. From Python, putting back took 12 ms for 20,000 markers, and 1 to 2 s for a million.
 
 ## What's proved
-These hold for every track, however long, and every request.
+These hold for every track, however long, and every request. A layout is *legal* if the markers keep their order, every gap is within its limits, and the locked markers and the boundaries stay put, apart from a boundary that you're moving.
 
 Any call:
 - Markers stay in order between the boundaries, and every gap stays within its limits.
 - No call moves a locked marker. A boundary is moved only by `move_boundary` for that boundary, or by a gesture that holds it.
 - A refused call changes nothing. Its `Refusal` gives the true reason, and `:too_narrow` and `:too_wide` carry the limits of the first gap that would break them.
 - A removed marker's id never names a marker on that track again.
-- Every call ends, and none panics until a track runs out of ids, after 2^56 inserts.
+- Every call ends. Given valid limits, none panics until a track runs out of ids, after 2^56 inserts.
 
 Moves and gestures:
 - A marker or boundary reaches its target if any legal layout allows it, and otherwise the nearest point that one does.
 - No legal layout that puts it there moves any neighbor less. In a gesture, that's measured from where the gesture began.
 - Dragging away and back within one gesture restores the track exactly, and so does canceling. A gesture leaves the markers and boundaries where one move to its last target would.
-- `moved` lists exactly the markers that moved. `stopped_by` is there exactly when the move fell short, and names a lock or boundary that would have stopped it there by itself. One behind the marker is named only if there's still slack before each one ahead.
+- `moved` lists exactly the markers that this call moved. `end_drag` lists those that the whole gesture did.
+- `stopped_by` is there exactly when the move fell short. It names a lock or boundary that would have stopped it there by itself. If one ahead and one behind both would, it names the one ahead.
 - A move changes no lock and no limits.
 - `move_to` and `begin_drag` are refused only for an unknown marker or during a gesture, `move_boundary` and `begin_boundary_drag` only during a gesture, and `drag_to`, `end_drag` and `cancel_drag` only outside one.
 
 Making room:
-- A new marker gets the same place in the order, and the gaps get the same limits, as with the plain call. No other limits change, and no id or lock does.
-- The marker ends up at its place (the asked position, or where it stood) if any legal layout allows it, and otherwise at the nearest point that one does. No legal layout that puts it there moves any neighbor less.
-- `moved` lists exactly the markers that moved, apart from a new one. `stopped_by` is there exactly when the marker missed its place, and is what `move_to` would then name for a move to that place.
+- A new marker gets the same place in the order as with the plain call. Only layouts with that order count, so it can be refused when there's room elsewhere on the track.
+- The gaps get the same limits as with the plain call. No other limits change, and no id or lock does.
+- A new marker aims for the asked position, and a marker whose gap gets new limits aims to stay where it is. It ends up at that target if any legal layout allows it, and otherwise at the nearest point that one does. No legal layout that puts it there moves any neighbor less.
+- `moved` lists exactly the markers that moved, apart from a new one. `stopped_by` is there exactly when the marker missed its target, and names what would then stop a `move_to` there.
 - If the plain call would be accepted, the track ends up just as it would after that call.
-- It's refused for a gesture first, then for an unknown marker or a position off the track, and otherwise only if no legal layout exists. That refusal names the nearest lock or boundary on each side, and they're really closer than the minimums between them add up to, or farther apart than the maximums do.
+- It's refused for a gesture first, then for an unknown marker or a position off the track, and otherwise only if no legal layout exists. That last refusal names the nearest lock or boundary on each side. They really are too close for the minimums between them, or too far apart for the maximums.
 
 Putting back:
 - Each listed marker ends up at the `from` of its first entry, and nothing else changes. The result lists exactly the markers that moved, in order.
-- It's accepted exactly when there's no gesture, every listed marker is on the track, no locked marker would move, and the layout would be legal. Refusals come in the order given above, and `:locked` names the first such marker from the start.
-- Straight after a marker's move or whole gesture, putting back its list is accepted and restores the track exactly. Putting back that result leaves the track exactly as the move did.
+- It's accepted exactly when there's no gesture, every listed marker is on the track, and the layout would be legal. Refusals come in the order given above, and `:locked` names the first locked marker from the start that would move.
+- Straight after you move or drag a marker, putting back the list from `move_to` or `end_drag` is accepted and restores the track exactly. Putting back that result leaves the track exactly as the move did. This doesn't hold for moving or dragging a boundary, or for making room, whose lists can be refused even straight away.
 - Straight after any `put_back`, putting back its result is accepted and restores the track exactly.
 - The lists from any number of `move_to` calls in a row, joined oldest first, undo them all.
 
@@ -131,7 +133,7 @@ Plain edits:
 - `lock` and `unlock` are refused only for an unknown marker or during a gesture, and change nothing but that marker's lock.
 - `get` and `limits` read the marker or gap that they're asked for, and `Limits.checked` accepts exactly the valid limits.
 
-The proofs stop at the package's Stet calls. They don't cover the code that passes values to and from other languages, or time and memory.
+The proofs stop at the package's Stet calls. They don't cover time and memory, or the code that passes values to and from other languages. In JavaScript and Wasm, keep coordinates and limits less than 2^53 from zero, or a call can change the track and then throw in place of its answer.
 
 ## What's checked at run time
 - That a `Limits` has no negative `min`, and no `max` below it.
@@ -142,7 +144,7 @@ The proofs stop at the package's Stet calls. They don't cover the code that pass
 - The wording of a refusal's message, and the demo.
 - That a resize is undone by moving the boundary back, and then putting back its list.
 - That putting back 20,000 markers takes under a second.
-- Calls from Python, including a drag, a resize, making room and an undo among 200,000 markers, and threads that share a track. C, Go, Rust, JavaScript and Wasm have only been tried by hand. For the first three, the calls that move a boundary or make room have been built but not run.
+- Calls from Python, including a drag, a resize, making room and an undo among 200,000 markers, and threads that share a track. C, Go, Rust, JavaScript and Wasm have only been tried by hand.
 
 The other times above were measured by hand, and no test checks them.
 
