@@ -1,7 +1,6 @@
 // Calls the package from C. test/c.sh runs this under valgrind, so a test also fails if it reads
 // freed memory or leaks any.
 #include <assert.h>
-#include <stdlib.h>
 
 #include "markers.h"
 
@@ -65,8 +64,83 @@ static void test_lists_stay_as_they_were_when_room_is_made(void) {
   markers_drop_Track(&track);
 }
 
+static void accept_shifts(markers_ShiftListOrRefusal shifts) {
+  assert(shifts.kind == markers_ShiftListOrRefusal_ok);
+  markers_drop_ShiftList(&shifts.ok);
+}
+
+static void accept(markers_NothingOrRefusal answer) {
+  assert(answer.kind == markers_NothingOrRefusal_ok);
+}
+
+// Changes a track that began with markers at 30 and 60, in a different way for each step. Returns
+// false once there are no more.
+static bool change(markers_Track *track, int64_t id, int step) {
+  markers_Gap gap = {.kind = markers_Gap_after, .after = id};
+  markers_Limits wide = {.min = 40};
+  markers_ShiftSlice moved = {&(markers_Shift){.id = id, .from = 20}, 1};
+  switch (step) {
+    case 0: accept(markers_Track_lock(track, id)); break;
+    case 1: accept(markers_Track_unlock(track, id)); break;
+    case 2: accept(markers_Track_set_limits(track, &gap, &(markers_Limits){.min = 5})); break;
+    case 3: accept_outcome(markers_Track_set_limits_making_room(track, &gap, &wide)); break;
+    case 4: accept_outcome(markers_Track_move_to(track, id, 35)); break;
+    case 5: accept_shifts(markers_Track_put_back(track, moved)); break;
+    case 6: accept_outcome(markers_Track_move_boundary(track, markers_Boundary_start, 25)); break;
+    case 7: accept(markers_Track_begin_drag(track, id)); break;
+    case 8: accept_outcome(markers_Track_drag_to(track, 50)); break;
+    case 9: accept_shifts(markers_Track_cancel_drag(track)); break;
+    case 10: accept(markers_Track_begin_boundary_drag(track, markers_Boundary_start)); break;
+    case 11: accept_outcome(markers_Track_drag_to(track, 30)); break;
+    case 12: accept_shifts(markers_Track_end_drag(track)); break;
+    case 13: insert(track, 100); break;
+    case 14: {
+      markers_InsertionOrRefusal added =
+          markers_Track_insert_making_room(track, 95, by_default, by_default);
+      assert(added.kind == markers_InsertionOrRefusal_ok);
+      markers_drop_Insertion(&added.ok);
+      break;
+    }
+    case 15: accept(markers_Track_remove(track, id, by_default)); break;
+    case 16: markers_drop_Track(track); break;
+    default: return false;
+  }
+
+  return true;
+}
+
+static void test_lists_stay_as_they_were_whatever_is_done_to_the_track(void) {
+  for (int read_at = 0; read_at <= 16; read_at++) {
+    markers_Track track = new_track(100, 10);
+    int64_t id = insert(&track, 30);
+    insert(&track, 60);
+    for (int step = 0; step < read_at; step++) change(&track, id, step);
+
+    markers_MarkerSlice markers = markers_Track_markers(&track);
+    markers_LimitsSlice limits = markers_Track_all_limits(&track);
+    markers_Marker markers_then[markers.size];
+    markers_Limits limits_then[limits.size];
+    for (size_t i = 0; i < markers.size; i++) markers_then[i] = markers.data[i];
+    for (size_t i = 0; i < limits.size; i++) limits_then[i] = limits.data[i];
+
+    for (int step = read_at; change(&track, id, step); step++) {
+      for (size_t i = 0; i < markers.size; i++) {
+        assert(markers.data[i].id == markers_then[i].id);
+        assert(markers.data[i].position == markers_then[i].position);
+        assert(markers.data[i].is_locked == markers_then[i].is_locked);
+      }
+
+      for (size_t i = 0; i < limits.size; i++) {
+        assert(limits.data[i].min == limits_then[i].min);
+        assert(limits.data[i].max.is_some == limits_then[i].max.is_some);
+      }
+    }
+  }
+}
+
 int main(void) {
   test_every_marker_is_nudged_from_one_reading(100);
   test_every_marker_is_nudged_from_one_reading(5000);
   test_lists_stay_as_they_were_when_room_is_made();
+  test_lists_stay_as_they_were_whatever_is_done_to_the_track();
 }
