@@ -30,6 +30,8 @@
     it.
 16. Putting back sends every listed marker to where its first entry came from, or else is refused.
     It moves nothing else.
+17. A list that I've read from a track never changes, and is safe to use, whatever I do to the track
+    afterward.
 
 ## Other rules
 - The space beside a boundary is a gap. It has no limits until the user sets some.

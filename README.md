@@ -48,6 +48,20 @@ demo/main.stet drags a pane divider, resizes the window, squeezes in another div
 
 For Python, build a wheel with `stet build --lib python -o dist/python`. hosts/python/test_markers.py shows the same calls there. A shift's `from` is spelled `from_`. Only `too_narrow`, `too_wide`, `locked`, `too_close` and `too_far_apart` can be named in an `except`, and the last two have their stops in `error.args`. For other refusals, catch `Refusal` and compare it, as in `error == Refusal.no_drag`.
 
+## Who frees a list
+Every list that a call returns is yours. It stays as it was whatever you then do to the track, even if you free the track. So you can read `markers()` once, and move each marker as you loop over it.
+
+In C, C++ and Go, which use the C library, you have to free each list yourself, once. In every other language, it's freed for you.
+
+| What a call returned | What frees it |
+|-|-|
+| The list from `markers()` | `markers_drop_MarkerList` |
+| The list from `all_limits()` | `markers_drop_LimitsList` |
+| The list from `end_drag`, `cancel_drag` or `put_back` | `markers_drop_ShiftList` |
+| An `Outcome` or an `Insertion`, with its `moved` | `markers_drop_Outcome` or `markers_drop_Insertion` |
+
+If you call through a `markers_Heap`, a list belongs to the heap that it was read with, and is lost if that heap is. So pass no heap, or another one, when you read or free a list that has to outlast the track's. hosts/c/test_markers.c shows the calls.
+
 ## Calls
 | Call | What it does |
 |-|-|
@@ -63,7 +77,7 @@ For Python, build a wheel with `stet build --lib python -o dist/python`. hosts/p
 | `begin_drag(id)`, `begin_boundary_drag(boundary)`, `drag_to(target)` | Moves a marker or boundary in a gesture. Each step is worked out from where the gesture began, so neighbors go back as the pointer does. |
 | `end_drag()`, `cancel_drag()` | Ends the gesture. `end_drag` returns the markers that the whole gesture moved. `cancel_drag` undoes it, boundary included, and returns the markers that moved back. |
 | `put_back(moved)` | Undoes a move, given the list that it or `end_drag` returned. Returns the markers that went back, and putting those back is a redo. |
-| `markers()`, `get(id)`, `limits(gap)`, `all_limits()`, `start()`, `end()`, `dragged()`, `dragged_boundary()` | Read the track. While a boundary is held, `dragged()` is none, so ask both to tell whether a gesture is under way. |
+| `markers()`, `get(id)`, `limits(gap)`, `all_limits()`, `start()`, `end()`, `dragged()`, `dragged_boundary()` | Read the track. `markers()` and `all_limits()` copy their whole lists, so read them before a loop and not inside it. While a boundary is held, `dragged()` is none, so ask both to tell whether a gesture is under way. |
 
 `move_to`, `move_boundary`, `drag_to` and `set_limits_making_room` return an `Outcome`:
 - `position` is where the marker or boundary ended up.
@@ -144,7 +158,8 @@ The proofs stop at the package's Stet calls. They don't cover time and memory, o
 - The wording of a refusal's message, and the demo.
 - That a resize is undone by moving the boundary back, and then putting back its list.
 - That putting back 20,000 markers takes under a second.
-- Calls from Python, including a drag, a resize, making room and an undo among 200,000 markers, and threads that share a track. C, Go, Rust, JavaScript and Wasm have only been tried by hand.
+- That a list stays as it was read. From C, that's tested after every kind of change, under valgrind, and a script checks that no call's result points into the track.
+- Calls from Python, including a drag, a resize, making room and an undo among 200,000 markers, and threads that share a track. Other calls from C, and those from Go, Rust, JavaScript and Wasm, have only been tried by hand.
 
 The other times above were measured by hand, and no test checks them.
 

@@ -151,12 +151,16 @@ fn boundary_at(position: Int) -> Marker { Marker { id: boundary_id, position, is
 export fn Track.start(self) -> Int { @points[0].position }
 export fn Track.end(self) -> Int { @points[@gaps.size].position }
 
-// The markers, in order from the start.
-export fn Track.markers(self) -> [Marker] { @points[1..@gaps.size] }
+// The markers, in order from the start. The list is a copy, so no later call changes it.
+export fn Track.markers(self) -> List<Marker> { copy @inner_points() }
 
 // The limits of every gap, in order from the start. The first and last gaps touch the boundaries,
-// so there's one more gap than there are markers.
-export fn Track.all_limits(self) -> [Limits] { @gaps }
+// so there's one more gap than there are markers. The list is a copy, so no later call changes it.
+export fn Track.all_limits(self) -> List<Limits> { copy @gaps }
+
+// The markers, without the cost of a copy. No export may return this, since C would get a pointer
+// that the next change can free.
+fn Track.inner_points(self) -> [Marker] { @points[1..@gaps.size] }
 
 // Returns none if the marker isn't on the track.
 export fn Track.get(self, id: MarkerId) -> Marker? {
@@ -286,6 +290,7 @@ export fn Track.insert_making_room(
 // Returns the index of the gap that a new marker splits, and the limits of its two halves.
 fn Track.plan_split(self, position: Int, before: Limits?, after: Limits?) -> (Int, Limits, Limits)
     fails Refusal {
+  claim never allocates
   claim if @start() <= position <= @end() { succeeds } else { fails :outside_track }
   claim if succeeds { 0 <= result.0 < @gaps.size }
   claim if succeeds {
@@ -293,7 +298,7 @@ fn Track.plan_split(self, position: Int, before: Limits?, after: Limits?) -> (In
   }
 
   if not @start() <= position <= @end() { fail :outside_track }
-  split = @markers().partition_point(marker => marker.position <= position)
+  split = @inner_points().partition_point(marker => marker.position <= position)
   proof @finds_gap(position, split)
   is_first = split == 0
   is_last = split == @gaps.size - 1
@@ -353,9 +358,10 @@ export fn Track.remove(edit self, id: MarkerId, joined: Limits? = none) fails Re
 
 fn Track.joined_limits(self, index: Int) -> Limits {
   proved require 0 < index < @gaps.size
+  claim never allocates
 
-  if @markers().size == 1 { return Limits {} }
-  if index == @markers().size { @gaps[index] } else { @gaps[index - 1] }
+  if @inner_points().size == 1 { return Limits {} }
+  if index == @inner_points().size { @gaps[index] } else { @gaps[index - 1] }
 }
 
 // Returns none if the gap's marker isn't on the track.
@@ -679,7 +685,7 @@ fn Track.plan_put_back(self, moved: [Shift]) -> List<Marker> fails Refusal {
 
   // What's left is the listed markers that aren't on the track.
   prove every shift in moved {
-    origins.has(shift.id) == @markers().all(marker => marker.id != shift.id)
+    origins.has(shift.id) == @inner_points().all(marker => marker.id != shift.id)
   }
 
   prove every id, _ in origins {
@@ -757,10 +763,11 @@ fn shifts(before: [Marker], after: [Marker]) -> List<Shift> {
 
 // Where a marker is in `points`.
 fn Track.index_of(self, id: MarkerId) -> Int? {
-  claim (result is none) == @markers().all(marker => marker.id != id)
+  claim never allocates
+  claim (result is none) == @inner_points().all(marker => marker.id != id)
   claim if result is some(index) { 0 < index < @gaps.size and @points[index].id == id }
 
-  1 + try @markers().find_where(marker => marker.id == id)
+  1 + try @inner_points().find_where(marker => marker.id == id)
 }
 
 // Where a boundary is in `points`.
@@ -808,7 +815,7 @@ spec fn with_lock(markers: [Marker], id: MarkerId, is_locked: Bool) -> [Marker] 
 spec fn Track.gap_at(self, position: Int) -> Int {
   claim 0 <= result < @gaps.size
 
-  @markers().count(marker => marker.position <= position)
+  @inner_points().count(marker => marker.position <= position)
 }
 
 // The limits on each side of a marker that splits the gap `at`. A half between two markers gets the
@@ -856,7 +863,7 @@ spec fn origin_in(moved: [Shift], id: MarkerId) -> Int? {
 
 // The points with each listed marker where it came from. The others and the boundaries stay.
 spec fn Track.with_origins(self, moved: [Shift]) -> [Marker] {
-  markers = @markers().map(marker => {
+  markers = @inner_points().map(marker => {
     Marker { ..marker, position: origin_in(moved, marker.id) else marker.position }
   })
 
@@ -865,7 +872,7 @@ spec fn Track.with_origins(self, moved: [Shift]) -> [Marker] {
 
 // Whether every listed marker is on the track.
 spec fn Track.has_all(self, moved: [Shift]) -> Bool {
-  every shift in moved { @markers().any(marker => marker.id == shift.id) }
+  every shift in moved { @inner_points().any(marker => marker.id == shift.id) }
 }
 
 // Whether each locked point in `before` is at the same position in `after`.

@@ -8,7 +8,7 @@ proof fn Track.finds_gap(self, position: Int, split: Int) {
   require split == @gaps.size - 1 or position < @points[split + 1].position
   claim split == @gap_at(position)
 
-  prove @markers()[..split].count(marker => marker.position <= position) == split
+  prove @inner_points()[..split].count(marker => marker.position <= position) == split
 }
 
 // The shifts between two layouts name only markers of those layouts, and each says where its marker

@@ -12,7 +12,7 @@ with open(sys.argv[1]) as file:
     interface = json.load(file)
 
 types = {type["c"]: type for type in interface["types"]}
-owned_forms = {"case", "handle", "list", "optional", "record", "variant"}
+owned_forms = {"case", "handle", "list", "optional", "record", "tuple", "variant"}
 
 
 def is_owned(name):

@@ -27,14 +27,16 @@ static void test_every_marker_is_nudged_from_one_reading(size_t count) {
   markers_Track track = new_track(20 * (count + 1), 0);
   for (size_t i = 1; i <= count; i++) insert(&track, 20 * i);
 
-  markers_MarkerSlice read = markers_Track_markers(&track);
+  markers_MarkerList read = markers_Track_markers(&track);
   for (size_t i = 0; i < read.size; i++) {
     accept_outcome(markers_Track_move_to(&track, read.data[i].id, read.data[i].position + 5));
   }
 
-  markers_MarkerSlice nudged = markers_Track_markers(&track);
+  markers_MarkerList nudged = markers_Track_markers(&track);
   assert(nudged.size == count);
   for (size_t i = 0; i < count; i++) assert(nudged.data[i].position == 25 + 20 * (int64_t)i);
+  markers_drop_MarkerList(&read);
+  markers_drop_MarkerList(&nudged);
   markers_drop_Track(&track);
 }
 
@@ -44,11 +46,11 @@ static void test_lists_stay_as_they_were_when_room_is_made(void) {
   markers_Gap gap = {.kind = markers_Gap_before, .before = insert(&track, 45)};
   insert(&track, 80);
 
-  markers_MarkerSlice markers = markers_Track_markers(&track);
-  markers_LimitsSlice limits = markers_Track_all_limits(&track);
+  markers_MarkerList markers = markers_Track_markers(&track);
+  markers_LimitsList limits = markers_Track_all_limits(&track);
   accept_outcome(markers_Track_set_limits_making_room(&track, &gap, &(markers_Limits){.min = 20}));
-  markers_MarkerSlice new_markers = markers_Track_markers(&track);
-  markers_LimitsSlice new_limits = markers_Track_all_limits(&track);
+  markers_MarkerList new_markers = markers_Track_markers(&track);
+  markers_LimitsList new_limits = markers_Track_all_limits(&track);
 
   assert(markers.size == 3 && new_markers.size == 3 && limits.size == 4 && new_limits.size == 4);
   for (size_t i = 0; i < 3; i++) {
@@ -61,6 +63,10 @@ static void test_lists_stay_as_they_were_when_room_is_made(void) {
     assert(new_limits.data[i].min == ((int64_t[]){0, 20, 10, 0})[i]);
   }
 
+  markers_drop_MarkerList(&markers);
+  markers_drop_MarkerList(&new_markers);
+  markers_drop_LimitsList(&limits);
+  markers_drop_LimitsList(&new_limits);
   markers_drop_Track(&track);
 }
 
@@ -116,8 +122,8 @@ static void test_lists_stay_as_they_were_whatever_is_done_to_the_track(void) {
     insert(&track, 60);
     for (int step = 0; step < read_at; step++) change(&track, id, step);
 
-    markers_MarkerSlice markers = markers_Track_markers(&track);
-    markers_LimitsSlice limits = markers_Track_all_limits(&track);
+    markers_MarkerList markers = markers_Track_markers(&track);
+    markers_LimitsList limits = markers_Track_all_limits(&track);
     markers_Marker markers_then[markers.size];
     markers_Limits limits_then[limits.size];
     for (size_t i = 0; i < markers.size; i++) markers_then[i] = markers.data[i];
@@ -135,7 +141,22 @@ static void test_lists_stay_as_they_were_whatever_is_done_to_the_track(void) {
         assert(limits.data[i].max.is_some == limits_then[i].max.is_some);
       }
     }
+
+    markers_drop_MarkerList(&markers);
+    markers_drop_LimitsList(&limits);
   }
+}
+
+static void test_a_list_that_is_read_with_no_heap_outlives_the_tracks_heap(void) {
+  markers_Heap heap = {0};
+  markers_Track track;
+  assert(markers_TRY(&heap, track = new_track(100, 0)) == markers_RETURNED);
+  assert(markers_TRY(&heap, insert(&track, 30)) == markers_RETURNED);
+
+  markers_MarkerList markers = markers_Track_markers(&track);
+  markers_free_heap(&heap);
+  assert(markers.size == 1 && markers.data[0].position == 30);
+  markers_drop_MarkerList(&markers);
 }
 
 int main(void) {
@@ -143,4 +164,5 @@ int main(void) {
   test_every_marker_is_nudged_from_one_reading(5000);
   test_lists_stay_as_they_were_when_room_is_made();
   test_lists_stay_as_they_were_whatever_is_done_to_the_track();
+  test_a_list_that_is_read_with_no_heap_outlives_the_tracks_heap();
 }
