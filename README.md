@@ -158,8 +158,8 @@ The proofs stop at the package's Stet calls. They don't cover time and memory, o
 - The wording of a refusal's message, and the demo.
 - That a resize is undone by moving the boundary back, and then putting back its list.
 - That putting back 20,000 markers takes under a second.
-- That a list stays as it was read. From C, that's tested after every kind of change, under valgrind, and a script checks that no call's result points into the track.
-- Calls from Python, including a drag, a resize, making room and an undo among 200,000 markers, and threads that share a track. Other calls from C, and those from Go, Rust, JavaScript and Wasm, have only been tried by hand.
+- That a list stays as it was read, in Stet, Python, C, Go and Rust. From C, that's tested after every kind of change, under valgrind, and a script checks that no call's result points into the track.
+- Calls from Python, including a drag, a resize, making room and an undo among 200,000 markers, and threads that share a track. Other calls from C, Go and Rust, and calls from JavaScript and Wasm, have only been tried by hand.
 
 The other times above were measured by hand, and no test checks them.
 

@@ -585,3 +585,22 @@ test "a marker can be put back across the whole range of an Int" {
   id = track.insert(low)
   expect track.put_back(track.move_to(id, high).moved) == [went(id, high, low)]
 }
+
+test "every marker is nudged from one reading of the list" {
+  count = each(100, 5_000)
+  var track = Track.new(0, 20 * (count + 1))
+  for i in 1..=count { _ = track.insert(20 * i) }
+  for marker in track.markers() { _ = track.move_to(marker.id, marker.position + 5) }
+  expect track.positions() == List.filled_by(count, i => 25 + 20 * i)
+}
+
+test "lists that were read stay as they were when room is made" {
+  var (track, _, b, _) = three_markers()
+  markers = track.markers()
+  limits = track.all_limits()
+  _ = track.set_limits_making_room(:before(b), Limits { min: 20 })
+  expect markers.map(marker => marker.position) == [30, 45, 80]
+  expect limits.map(gap => gap.min) == [0, 10, 10, 0]
+  expect track.positions() == [25, 45, 80]
+  expect track.all_limits().map(gap => gap.min) == [0, 20, 10, 0]
+}

@@ -151,3 +151,23 @@ class TrackTest(unittest.TestCase):
             undone = track.put_back(moved)
             self.assertLess(time.process_time() - began, 1)
             self.assertEqual(len(undone), count)
+
+    def test_every_marker_is_nudged_from_one_reading(self):
+        for count in (100, 5000):
+            end = 20 * (count + 1)
+            with Track(0, end) as track:
+                for at in range(20, end, 20):
+                    track.insert(at)
+                for marker in track.markers():
+                    track.move_to(marker.id, marker.position + 5)
+                self.assertEqual(positions(track), list(range(25, end, 20)))
+
+    def test_lists_stay_as_they_were_when_room_is_made(self):
+        with Track(0, 100, Limits(min=10)) as track:
+            ids = [track.insert(at) for at in (30, 45, 80)]
+            markers, limits = track.markers(), track.all_limits()
+            track.set_limits_making_room(Gap.before(ids[1]), Limits(min=20))
+            self.assertEqual(positions(track), [25, 45, 80])
+            self.assertEqual([gap.min for gap in track.all_limits()], [0, 20, 10, 0])
+        self.assertEqual([marker.position for marker in markers], [30, 45, 80])
+        self.assertEqual([gap.min for gap in limits], [0, 10, 10, 0])
