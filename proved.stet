@@ -1,6 +1,7 @@
 // Laws of the package, in the terms that a user of the package sees. This file is only
 // here for its proofs, and can't be imported.
 import ./markers { Boundary, Gap, Limits, MarkerId, Refusal, Shift, Track }
+import ./recipes
 
 // On any track, each gap that a user can see is within the limits that they can see.
 pub proof fn gaps_are_within_limits(track: Track) {
@@ -204,6 +205,50 @@ pub fn undo_many_moves(track: Track, moves: [(MarkerId, Int)]) -> Bool {
 
   _ = edited.put_back(history)
   edited == track
+}
+
+// Rebuilding any track by README.md's steps is never refused, and gives one that differs only in
+// its ids. Each saved id leads to the marker in the same place in the order.
+pub fn rebuild_a_saved_track(track: Track, spacing: Limits) -> ProofOnly<Bool> {
+  proved require track.has_spacing(spacing)
+  claim succeeds and result
+
+  (rebuilt, new_ids) = recipes.rebuild(recipes.save(track, spacing))
+  was = track.markers()
+  now = rebuilt.markers()
+  proof_only(
+    is_idle(rebuilt)
+      and (rebuilt.start(), rebuilt.end()) == (track.start(), track.end())
+      and rebuilt.has_spacing(spacing)
+      and rebuilt.all_limits() == track.all_limits()
+      and now.size == was.size
+      and every i,
+    marker in was {
+      (now[i].position, now[i].is_locked) == (marker.position, marker.is_locked)
+        and new_ids.get(marker.id) == now[i].id
+    },
+  )
+}
+
+// A list is dropped exactly if it names a marker that wasn't saved. Otherwise each of its entries
+// comes to name the marker in the same place in the order, and is unchanged apart from that.
+pub fn carry_over_a_saved_list(track: Track, spacing: Limits, moved: [Shift]) -> ProofOnly<Bool> {
+  claim succeeds and result
+
+  (rebuilt, new_ids) = recipes.rebuild(recipes.save(track, spacing))
+  was = track.markers()
+  now = rebuilt.markers()
+  carried = recipes.carry_over(moved, new_ids)
+    else return proof_only(moved.any(shift => was.all(marker => marker.id != shift.id)))
+
+  proof_only(
+    carried.size == moved.size and every k,
+    shift in moved {
+      any i, marker in was {
+        marker.id == shift.id and carried[k] == Shift { ..shift, id: now[i].id }
+      }
+    },
+  )
 }
 
 // One case for each call that the package exports, with any arguments.

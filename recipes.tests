@@ -1,3 +1,5 @@
+import ./tests/model { Position, SmallLimits, Step, track_after }
+
 const free = Limits {}
 
 fn positions(track: Track) -> List<Int> { track.markers().map(marker => marker.position) }
@@ -47,4 +49,64 @@ test "a list that names a removed marker isn't carried over" {
   (rebuilt, new_ids) = rebuild(save(track, free))
   expect carry_over(moved, new_ids) is none
   expect positions(rebuilt) == [30, 70]
+}
+
+const small_spacing = Limits { min: 1, max: 2 }
+
+// A test that calls this is run for every track of up to three markers, with each mix of locks and
+// of these gaps. The markers are inserted from the middle, so their ids aren't in order.
+fn each_small_track() -> Track {
+  kinds = [(0, free), (0, Limits { max: 0 }), (2, free), (2, Limits { min: 2, max: 2 })]
+  gaps = List.filled_by(each(1..=4), _ => each(kinds))
+  var track = Track.new(0, gaps.sum(gap => gap.0), small_spacing)
+  if gaps.size == 1 { track.remove(track.insert(0), joined: gaps[0].1) }
+  for i in [2, 1, 3] {
+    if i < gaps.size { _ = track.insert(gaps[..i].sum(gap => gap.0), free, free) }
+  }
+
+  for i, marker in track.markers() {
+    track.set_limits(:before(marker.id), gaps[i].1)
+    track.set_limits(:after(marker.id), gaps[i + 1].1)
+    if each(false, true) { track.lock(marker.id) }
+  }
+
+  track
+}
+
+test "every small track is rebuilt as it was, apart from its ids" {
+  track = each_small_track()
+  (rebuilt, new_ids) = rebuild(save(track, small_spacing))
+  expect rebuilt.start() == track.start() and rebuilt.end() == track.end()
+  expect rebuilt.all_limits() == track.all_limits()
+  expect rebuilt.markers() == track.markers().map(marker => {
+    Marker { ..marker, id: new_ids.get(marker.id) else panic("every marker has a new id") }
+  })
+}
+
+// All that a user can read from a track, apart from its ids.
+fn without_ids(track: Track) -> (Int, Int, List<(Int, Bool)>, List<Limits>) {
+  markers = track.markers().map(marker => (marker.position, marker.is_locked))
+  (track.start(), track.end(), markers, track.all_limits())
+}
+
+test "whatever a track has been through, it's rebuilt, and its lists do what they would have" (
+  spacing: SmallLimits,
+  first: List<Position>,
+  steps: List<Step>,
+) {
+  (track, reported) = track_after(spacing, first, steps)
+  (rebuilt, new_ids) = rebuild(save(track, spacing.limits()))
+  expect without_ids(rebuilt) == without_ids(track)
+
+  for oldest in 0..reported.size {
+    var saved = copy track, reopened = copy rebuilt
+    carried = carry_over(reported[oldest..], new_ids) else {
+      expect saved.put_back(reported[oldest..]) fails :unknown_marker
+      continue
+    }
+
+    went_back = some(saved.put_back(reported[oldest..]).size) catch _ { none }
+    expect went_back == (some(reopened.put_back(carried).size) catch _ { none })
+    expect without_ids(reopened) == without_ids(saved)
+  }
 }

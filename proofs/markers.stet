@@ -76,3 +76,6 @@ internal proof fn Track.joined_changes_lead_back(
 
   @changes_lead_back(before)
 }
+
+// No call reads a track's spacing, so laws use this.
+internal spec fn Track.has_spacing(self, spacing: Limits) -> Bool { @spacing == spacing }

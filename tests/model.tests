@@ -7,12 +7,12 @@ import markers {
 const start = -3
 const end = 5
 
-type Position = Int where start - 1 <= it <= end + 1
-type Width = Int where 0 <= it <= 3
-type SmallLimits { min: Width, slack: Width? }
+pub type Position = Int where start - 1 <= it <= end + 1
+pub type Width = Int where 0 <= it <= 3
+pub data SmallLimits { min: Width, slack: Width? }
 
 // A u8 picks one of the markers, or one of the shifts that have been reported.
-type Step =
+pub type Step =
   | insert(Position, SmallLimits?, SmallLimits?)
   | insert_making_room(Position, SmallLimits?, SmallLimits?)
   | remove(u8, SmallLimits?)
@@ -28,8 +28,8 @@ type Step =
   | put_back(List<(u8, Position)>)
   | put_back_reported(u8)
 
-type Side = before | after
-type Ending = drop | cancel
+pub type Side = before | after
+pub type Ending = drop | cancel
 
 type Model {
   start: Int,
@@ -41,7 +41,7 @@ type Model {
   reported: List<Shift> = [],
 }
 
-fn SmallLimits.limits(self) -> Limits {
+pub fn SmallLimits.limits(self) -> Limits {
   Limits { min: @min, max: @slack.map(slack => @min + slack) }
 }
 
@@ -443,6 +443,15 @@ test "a track agrees with the model" (
   var pair = Pair.new(start, end, spacing.limits())
   for position in first { pair.apply(:insert(position, none, none)) }
   for step in steps { pair.apply(step) }
+}
+
+// Returns a track that has been through some steps, and every shift that they reported. It may have
+// any number of markers up to five, or none.
+pub fn track_after(spacing: SmallLimits, first: [Position], steps: [Step]) -> (Track, List<Shift>) {
+  var pair = Pair.new(start, end, spacing.limits())
+  for position in first { pair.apply(:insert_making_room(position, none, none)) }
+  for step in steps { pair.apply(step) }
+  (pair.track, pair.model.reported)
 }
 
 // A test that calls this is run for three markers with each mix of limits and locks.
