@@ -32,6 +32,8 @@
     It moves nothing else.
 17. A list that I've read from a track never changes, and is safe to use, whatever I do to the track
     afterward.
+18. Rebuilding a track by README.md's steps is never refused, and gives the same boundaries,
+    spacing, positions, locks and limits.
 
 ## Other rules
 - The space beside a boundary is a gap. It has no limits until the user sets some.
@@ -40,7 +42,7 @@
 - A marker can be removed even if it's locked. Unless the caller gives others, the joined gap keeps
   one half's limits (README.md says which), and the other half's are dropped.
 - An id belongs to its own track, and keeping tracks' ids apart is the caller's job. Ids carry no
-  tag, and README.md warns of it.
+  tag, and README.md warns of it. A rebuilt track is another track, with its own ids.
 - Tens of thousands of markers are enough, so a call may look at every marker.
 - A marker may stand on a boundary, and the two boundaries may be at the same coordinate.
 - Markers may share a coordinate where the gap's minimum is 0. A new one goes after those that are

@@ -105,7 +105,98 @@ Use an id only with the track that it came from. Every track numbers its markers
 
 `Limits { min, max }` are inclusive, and either can be left out. A negative `min`, or a `max` below it, is a caller's bug and panics, so pass numbers that a user typed through `Limits.checked(min, max)`, which returns none for those.
 
-A call takes at most time in proportion to the number of markers, and for `put_back`, the length of its list. A drag step took 5 µs with 1,000 markers, and 7 ms with a million. Finding a marker by its id takes a search, so a call for each marker adds up: setting every gap's limits took 0.04 s with 10,000 markers, and 19 s with 200,000. To load a long track quickly, insert its markers from the start, and pass their limits to a plain `insert`. Making room goes over the whole track even if nothing has to move, and took under 1 ms with 10,000 markers and 65 ms with a million. From Python, putting back took 12 ms for 20,000 markers, and 1 to 2 s for a million.
+A call takes at most time in proportion to the number of markers, and for `put_back`, the length of its list. A drag step took 5 µs with 1,000 markers, and 7 ms with a million. Finding a marker by its id takes a search, so a call for each marker adds up: setting every gap's limits took 0.04 s with 10,000 markers, and 19 s with 200,000. The steps for reopening a track, below, only search for the markers that they lock. Making room goes over the whole track even if nothing has to move, and took under 1 ms with 10,000 markers and 65 ms with a million. From Python, putting back took 12 ms for 20,000 markers, and 1 to 2 s for a million.
+
+## Saving and reopening a track
+A rebuilt track is another track, with its own ids. A list can't show which track it came from, so one that still has the old ids can silently move the wrong marker. These steps work for every track outside a gesture, so end or cancel any gesture first.
+
+Save all of these, at the same moment:
+- `start()` and `end()`.
+- The `spacing` that you gave `Track.new`. No call reads it back, so keep it yourself.
+- `markers()`, in order, with each one's `id`, `position` and `is_locked`.
+- `all_limits()`, in order.
+- Your undo and redo lists.
+
+To reopen it:
+1. Make a new track with the saved boundaries and spacing.
+2. Insert each marker with a plain `insert`, in the saved order. For `before`, pass the saved limits of the gap before it. For `after`, pass `Limits {}`, which means no limits and isn't the same as leaving it out. But for the last marker's `after`, pass the saved limits of the last gap. Lock the marker if it was locked, and note which new id its saved id has become.
+3. If there are no markers, insert one at the start, and remove it with the one saved gap's limits as `joined`.
+4. In each saved list, replace every entry's `id` with its new one, and leave `from` and `to` alone. Do this just once each time you reopen, and likewise for any other ids that you saved.
+5. If a list names a marker that has no new id, that marker was removed. Throw the whole list away, and not just that entry, since the old track would have refused all of it too. Keep your other lists.
+
+```stet
+import local/markers { Limits, Marker, MarkerId, Shift, Track }
+
+data Saved {
+  start: Int,
+  end: Int,
+  spacing: Limits,
+  markers: List<Marker>,
+  limits: List<Limits>,
+}
+
+// `spacing` is what the track was made with.
+fn save(track: Track, spacing: Limits) -> Saved {
+  Saved {
+    start: track.start(),
+    end: track.end(),
+    spacing,
+    markers: track.markers(),
+    limits: track.all_limits(),
+  }
+}
+
+// Returns the new track, and the new id for each saved one.
+fn rebuild(saved: Saved) -> (Track, Map<MarkerId, MarkerId>) {
+  var track = Track.new(saved.start, saved.end, saved.spacing), new_ids = Map<MarkerId, MarkerId>()
+  if saved.markers.is_empty() {
+    stand_in = track.insert(saved.start)
+    track.remove(stand_in, joined: saved.limits[0])
+    return (track, new_ids)
+  }
+
+  for i, marker in saved.markers {
+    // The gap after a marker reaches to the end until the next one is there.
+    after = if i == saved.markers.size - 1 { saved.limits[i + 1] } else { Limits {} }
+    id = track.insert(marker.position, before: saved.limits[i], after: after)
+    if marker.is_locked { track.lock(id) }
+    new_ids[marker.id] = id
+  }
+
+  (track, new_ids)
+}
+
+// Returns none if the list names a marker that was removed.
+fn carry_over(moved: [Shift], new_ids: Map<MarkerId, MarkerId>) -> List<Shift>? {
+  var carried = List<Shift>()
+  for shift in moved {
+    carried.push(Shift { ..shift, id: try new_ids.get(shift.id) })
+  }
+
+  carried
+}
+
+fn main() {
+  spacing = Limits { min: 10, max: 40 }
+  var track = Track.new(0, 100, spacing)
+  red = track.insert(50)
+  _ = track.insert(30)
+  green = track.insert(90)
+  var undo_lists = List<List<Shift>>()
+  undo_lists.push(track.move_to(green, 80).moved)
+  track.remove(green)
+  undo_lists.push(track.move_to(red, 65).moved)
+  saved = save(track, spacing)
+
+  // Green was removed, so only red's list is carried over.
+  var (reopened, new_ids) = rebuild(saved)
+  carried = undo_lists.filter_map(moved => carry_over(moved, new_ids))
+  Console.print("{carried.size}")  // 1
+  Console.print("{reopened.markers().map(marker => marker.position)}")  // [30, 65]
+  _ = reopened.put_back(carried[0])
+  Console.print("{reopened.markers().map(marker => marker.position)}")  // [30, 50]
+}
+```
 
 ## What's proved
 These hold for every track, however long, and every request. A layout is *legal* if the markers keep their order, every gap is within its limits, and the locked markers and the boundaries stay put, apart from a boundary that you're moving.
@@ -147,6 +238,10 @@ Plain edits:
 - `lock` and `unlock` are refused only for an unknown marker or during a gesture, and change nothing but that marker's lock.
 - `get` and `limits` read the marker or gap that they're asked for, and `Limits.checked` accepts exactly the valid limits.
 
+Saving and reopening, by the functions shown above:
+- Rebuilding is never refused. It gives the same boundaries, spacing, positions, locks and limits, with the markers in the same order.
+- A list is thrown away exactly when it names a marker that wasn't saved. Otherwise each entry keeps its `from` and `to`, and names the marker that has the same place in the order.
+
 The proofs stop at the package's Stet calls. They don't cover time and memory, or the code that passes values to and from other languages. In JavaScript and Wasm, keep coordinates and limits less than 2^53 from zero, or a call can change the track and then throw in place of its answer.
 
 ## What's checked at run time
@@ -157,6 +252,8 @@ The proofs stop at the package's Stet calls. They don't cover time and memory, o
 - That `spacing` has no limits by default.
 - The wording of a refusal's message, and the demo.
 - That a resize is undone by moving the boundary back, and then putting back its list.
+- That a list that's carried over moves the same markers as it would have on the saved track.
+- That the examples on this page print what they say, and that their steps are the ones in recipes.stet, which the proofs are about.
 - That putting back 20,000 markers takes under a second.
 - That a list stays as it was read, in Stet, Python, C, Go and Rust. From C, that's tested after every kind of change, under valgrind, and a script checks that no call's result points into the track.
 - Calls from Python, including a drag, a resize, making room and an undo among 200,000 markers, and threads that share a track. Other calls from C, Go and Rust, and calls from JavaScript and Wasm, have only been tried by hand.

@@ -1,5 +1,7 @@
 // The steps that README.md gives for jobs that take several calls. They aren't part of the package,
 // since a user copies them. They're here to be tested and proved.
+part proofs/recipes
+
 import ./markers { Limits, Marker, MarkerId, Shift, Track }
 
 pub data Saved {
@@ -23,9 +25,25 @@ pub fn save(track: Track, spacing: Limits) -> Saved {
 
 // Returns the new track, and the new id for each saved one.
 pub fn rebuild(saved: Saved) -> (Track, Map<MarkerId, MarkerId>) {
+  proved require saved.is_legal()
+  claim succeeds and saved.is_rebuilt_up_to(saved.markers.size, result.0, result.1)
+  claim succeeds and result.0.all_limits() == saved.limits
+
   var track = Track.new(saved.start, saved.end, saved.spacing), new_ids = Map<MarkerId, MarkerId>()
+  if saved.markers.is_empty() {
+    stand_in = track.insert(saved.start)
+    track.remove(stand_in, joined: saved.limits[0])
+    return (track, new_ids)
+  }
+
   for i, marker in saved.markers {
-    id = track.insert(marker.position, saved.limits[i], saved.limits[i + 1])
+    invariant saved.is_rebuilt_up_to(i, track, new_ids)
+    invariant track.all_limits()
+      == if i == saved.markers.size { saved.limits } else { saved.limits[..i] + [Limits {}] }
+
+    // The gap after a marker reaches to the end until the next one is there.
+    after = if i == saved.markers.size - 1 { saved.limits[i + 1] } else { Limits {} }
+    id = track.insert(marker.position, before: saved.limits[i], after: after)
     if marker.is_locked { track.lock(id) }
     new_ids[marker.id] = id
   }
@@ -33,5 +51,12 @@ pub fn rebuild(saved: Saved) -> (Track, Map<MarkerId, MarkerId>) {
   (track, new_ids)
 }
 
-// README.md has no step for undo lists, so they're used as they were saved.
-pub fn carry_over(moved: [Shift], _new_ids: Map<MarkerId, MarkerId>) -> List<Shift>? { copy moved }
+// Returns none if the list names a marker that was removed.
+pub fn carry_over(moved: [Shift], new_ids: Map<MarkerId, MarkerId>) -> List<Shift>? {
+  var carried = List<Shift>()
+  for shift in moved {
+    carried.push(Shift { ..shift, id: try new_ids.get(shift.id) })
+  }
+
+  carried
+}
