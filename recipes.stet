@@ -2,7 +2,7 @@
 // since a user copies them. They're here to be tested and proved.
 part proofs/recipes
 
-import ./markers { Limits, Marker, MarkerId, Shift, Track }
+import ./markers { Gap, Insertion, Limits, Marker, MarkerId, Outcome, Shift, Track }
 
 pub data Saved {
   start: Int,
@@ -59,4 +59,15 @@ pub fn carry_over(moved: [Shift], new_ids: Map<MarkerId, MarkerId>) -> List<Shif
   }
 
   carried
+}
+
+// README.md has no steps for these two, so they undo the edit and then put back, as for a resize.
+pub fn undo_limits(edit track: Track, gap: Gap, old_limits: Limits, outcome: Outcome) {
+  _ = track.set_limits_making_room(gap, old_limits)
+  _ = track.put_back(outcome.moved)
+}
+
+pub fn undo_insert(edit track: Track, insertion: Insertion) {
+  track.remove(insertion.id)
+  _ = track.put_back(insertion.moved)
 }

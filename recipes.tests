@@ -110,3 +110,25 @@ test "whatever a track has been through, it's rebuilt, and its lists do what the
     expect without_ids(reopened) == without_ids(saved)
   }
 }
+
+test "new limits that made room are undone" {
+  spacing = Limits { min: 10, max: 40 }
+  var track = Track.new(0, 100, spacing)
+  ids = [60, 100].map(position => track.insert(position))
+  gap = Gap.after(ids[0])
+  outcome = track.set_limits_making_room(gap, Limits { min: 50 })
+  expect positions(track) == [50, 100]
+  undo_limits(edit track, gap, spacing, outcome)
+  expect positions(track) == [60, 100] and track.all_limits() == [free, spacing, free]
+}
+
+test "an insert that made room is undone" {
+  spacing = Limits { min: 10, max: 15 }
+  var track = Track.new(0, 100, spacing)
+  ids = [30, 45].map(position => track.insert(position))
+  insertion = track.insert_making_room(37)
+  expect positions(track) == [27, 37, 47]
+  undo_insert(edit track, insertion)
+  expect positions(track) == [30, 45] and track.markers().map(marker => marker.id) == ids
+  expect track.all_limits() == [free, spacing, free]
+}
