@@ -251,6 +251,33 @@ pub fn carry_over_a_saved_list(track: Track, spacing: Limits, moved: [Shift]) ->
   )
 }
 
+// Undoing new limits that made room by README.md's steps is never refused, and restores the track
+// exactly.
+pub fn undo_limits_that_made_room(track: Track, gap: Gap, limits: Limits) -> Bool {
+  claim succeeds and result
+
+  var edited = copy track
+  old_limits = edited.limits(gap) else return true
+  outcome = edited.set_limits_making_room(gap, limits) catch _ { return true }
+  recipes.undo_limits(edit edited, gap, old_limits, outcome)
+  edited == track
+}
+
+// The same goes for an insert that made room, except that the new marker's id stays used up.
+pub fn undo_an_insert_that_made_room(
+  track: Track,
+  position: Int,
+  before: Limits?,
+  after: Limits?,
+) -> ProofOnly<Bool> {
+  claim succeeds and result
+
+  var edited = copy track
+  insertion = edited.insert_making_room(position, before, after) catch _ { return proof_only(true) }
+  recipes.undo_insert(edit edited, insertion)
+  proof_only(edited.is_same_but_for_used_ids(track))
+}
+
 // One case for each call that the package exports, with any arguments.
 pub type Call =
   | new(Int, Int, Limits)

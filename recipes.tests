@@ -132,3 +132,53 @@ test "an insert that made room is undone" {
   expect positions(track) == [30, 45] and track.markers().map(marker => marker.id) == ids
   expect track.all_limits() == [free, spacing, free]
 }
+
+// These two make room on a copy of a track, and if that's accepted, undo it.
+fn expect_limits_are_undone(track: Track, gap: Gap, limits: Limits) {
+  var edited = copy track
+  old_limits = edited.limits(gap) else panic("the gap is on the track")
+  outcome = edited.set_limits_making_room(gap, limits) catch _ { return }
+  undo_limits(edit edited, gap, old_limits, outcome)
+  expect edited == track
+}
+
+fn expect_insert_is_undone(track: Track, position: Int, before: Limits?, after: Limits?) {
+  var edited = copy track
+  insertion = edited.insert_making_room(position, before, after) catch _ { return }
+  undo_insert(edit edited, insertion)
+  expect edited.markers() == track.markers() and without_ids(edited) == without_ids(track)
+}
+
+test "making room is undone anywhere on every small track" {
+  track = each_small_track()
+  for limits in [Limits { max: 0 }, Limits { min: 1, max: 1 }, Limits { min: 3 }] {
+    for marker in track.markers() {
+      expect_limits_are_undone(track, :before(marker.id), limits)
+      expect_limits_are_undone(track, :after(marker.id), limits)
+    }
+
+    for position in track.start()..=track.end() {
+      expect_insert_is_undone(track, position, limits, none)
+      expect_insert_is_undone(track, position, free, limits)
+    }
+  }
+}
+
+test "whatever a track has been through, making room on it is undone" (
+  spacing: SmallLimits,
+  first: List<Position>,
+  steps: List<Step>,
+  before: SmallLimits?,
+  after: SmallLimits,
+) {
+  (track, _) = track_after(spacing, first, steps)
+  for marker in track.markers() {
+    expect_limits_are_undone(track, :before(marker.id), after.limits())
+    expect_limits_are_undone(track, :after(marker.id), after.limits())
+  }
+
+  for position in track.start()..=track.end() {
+    expect_insert_is_undone(track, position, none, none)
+    expect_insert_is_undone(track, position, before.map(small => small.limits()), after.limits())
+  }
+}

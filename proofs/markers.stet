@@ -79,3 +79,8 @@ internal proof fn Track.joined_changes_lead_back(
 
 // No call reads a track's spacing, so laws use this.
 internal spec fn Track.has_spacing(self, spacing: Limits) -> Bool { @spacing == spacing }
+
+// Whether two tracks are the same, apart from how many ids they've given out.
+internal spec fn Track.is_same_but_for_used_ids(self, other: Track) -> Bool {
+  (@points, @gaps, @spacing, @drag) == (other.points, other.gaps, other.spacing, other.drag)
+}
