@@ -34,6 +34,8 @@
     afterward.
 18. Rebuilding a track by README.md's steps is never refused, and gives the same boundaries,
     spacing, positions, locks and limits.
+19. Undoing an edit that made room by README.md's steps is never refused, and restores every marker's
+    id, position and lock, and every gap's limits.
 
 ## Other rules
 - The space beside a boundary is a gap. It has no limits until the user sets some.

@@ -88,7 +88,7 @@ If you call through a `markers_Heap`, a list belongs to the heap that it was rea
 
 Making room never moves a boundary or a locked marker. If no legal layout exists, it fails with `:too_close(before, after)` or `:too_far_apart(before, after)`, which hold the nearest lock or boundary on each side of the gap.
 
-`put_back` sends each listed marker to its `from`, all in one step, even if it has moved again since. The list may be in any order. A marker's first entry counts, so the lists from several moves, joined oldest first, undo them all. The track keeps no history, so keep the lists yourself. Nothing else moves or changes: to undo a resize, move the boundary back first, and then put back the resize's list.
+`put_back` sends each listed marker to its `from`, all in one step, even if it has moved again since. The list may be in any order. A marker's first entry counts, so the lists from several moves, joined oldest first, undo them all. The track keeps no history, so keep the lists yourself. Nothing else moves or changes: to undo a resize, move the boundary back first, and then put back the resize's list. An edit that made room has its own steps, below.
 
 If the track has changed since the move, there may be no legal way back. Then nothing moves, and `put_back` fails with the first of these that applies:
 - `:drag_in_progress` during a gesture, even for an empty list.
@@ -106,6 +106,71 @@ Use an id only with the track that it came from. Every track numbers its markers
 `Limits { min, max }` are inclusive, and either can be left out. A negative `min`, or a `max` below it, is a caller's bug and panics, so pass numbers that a user typed through `Limits.checked(min, max)`, which returns none for those.
 
 A call takes at most time in proportion to the number of markers, and for `put_back`, the length of its list. A drag step took 5 µs with 1,000 markers, and 7 ms with a million. Finding a marker by its id takes a search, so a call for each marker adds up: setting every gap's limits took 0.04 s with 10,000 markers, and 19 s with 200,000. The steps for reopening a track, below, only search for the markers that they lock. Making room goes over the whole track even if nothing has to move, and took under 1 ms with 10,000 markers and 65 ms with a million. From Python, putting back took 12 ms for 20,000 markers, and 1 to 2 s for a million.
+
+## Undoing an edit that made room
+The gap's new limits can stop the markers from going back, and its old ones may not fit until they have. So the gap has to have no limits in between. These steps always work if you follow them straight after the edit.
+
+Before `set_limits_making_room(gap, …)`, note `limits(gap)`. Keep the outcome's `moved`. To undo it:
+1. Clear the gap's limits, with a plain `set_limits(gap, Limits {})`.
+2. Call `put_back(moved)`.
+3. Set the limits that you noted, with a plain `set_limits`.
+
+Before `insert_making_room(position, …)`, note the gap that it will split, and that gap's limits. That's the gap after the last marker that's at or before `position`, or if there's no such marker, the gap before the first one. Go by the position that you ask for, since the new marker may land elsewhere. If the track has no markers, just note the one item of `all_limits()`. Keep the insertion's `id` and `moved`. To undo it:
+1. If the track had no markers, call `remove(id)` with the limits that you noted as `joined`, and you're done.
+2. Otherwise, call `remove(id, joined: Limits {})`. That means no limits, and isn't the same as leaving `joined` out.
+3. Follow the three steps above, with the gap and the limits that you noted.
+
+```stet
+import local/markers { Gap, Insertion, Limits, Shift, Track }
+
+// `old_limits` is what the gap had just before the edit, and `moved` is what the edit reported.
+fn undo_limits(edit track: Track, gap: Gap, old_limits: Limits, moved: [Shift]) {
+  track.set_limits(gap, Limits {})
+  _ = track.put_back(moved)
+  track.set_limits(gap, old_limits)
+}
+
+// The gap that an insert splits. It has no name if the track has no markers.
+data Split { gap: Gap?, limits: Limits }
+
+// Call this just before the insert, with the position that you'll ask for.
+fn note_split(track: Track, position: Int) -> Split {
+  markers = track.markers()
+  index = markers.count(marker => marker.position <= position)
+  limits = track.all_limits()[index]
+  if markers.is_empty() { return Split { gap: none, limits } }
+  if index == 0 { return Split { gap: :before(markers[0].id), limits } }
+  Split { gap: :after(markers[index - 1].id), limits }
+}
+
+fn undo_insert(edit track: Track, split: Split, insertion: Insertion) {
+  if split.gap is some(gap) {
+    track.remove(insertion.id, joined: Limits {})
+    undo_limits(edit track, gap, split.limits, insertion.moved)
+  } else {
+    track.remove(insertion.id, joined: split.limits)
+  }
+}
+
+fn main() {
+  var track = Track.new(0, 100, spacing: Limits { min: 10, max: 15 })
+  gap = Gap.after(track.insert(30))
+  _ = track.insert(45)
+
+  old_limits = track.limits(gap) else return
+  outcome = track.set_limits_making_room(gap, Limits { min: 80 })
+  Console.print("{track.markers().map(marker => marker.position)}")  // [20, 100]
+  undo_limits(edit track, gap, old_limits, outcome.moved)
+  Console.print("{track.markers().map(marker => marker.position)}")  // [30, 45]
+
+  split = note_split(track, 37)
+  insertion = track.insert_making_room(37)
+  Console.print("{track.markers().map(marker => marker.position)}")  // [27, 37, 47]
+  undo_insert(edit track, split, insertion)
+  Console.print("{track.markers().map(marker => marker.position)}")  // [30, 45]
+  Console.print("{track.limits(gap) == old_limits}")  // true
+}
+```
 
 ## Saving and reopening a track
 A rebuilt track is another track, with its own ids. A list can't show which track it came from, so one that still has the old ids can silently move the wrong marker. These steps work for every track outside a gesture, so end or cancel any gesture first.
@@ -237,6 +302,9 @@ Plain edits:
 - They move no marker and change no lock. The gaps that they split, join or name get the limits described above, and every other gap keeps its own.
 - `lock` and `unlock` are refused only for an unknown marker or during a gesture, and change nothing but that marker's lock.
 - `get` and `limits` read the marker or gap that they're asked for, and `Limits.checked` accepts exactly the valid limits.
+
+Undoing an edit that made room, by the functions shown above:
+- Straight after the edit, the undo is never refused. It restores every marker's id, position and lock, and every gap's limits, and leaves the boundaries and the spacing alone.
 
 Saving and reopening, by the functions shown above:
 - Rebuilding is never refused. It gives the same boundaries, spacing, positions, locks and limits, with the markers in the same order.

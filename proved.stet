@@ -259,7 +259,8 @@ pub fn undo_limits_that_made_room(track: Track, gap: Gap, limits: Limits) -> Boo
   var edited = copy track
   old_limits = edited.limits(gap) else return true
   outcome = edited.set_limits_making_room(gap, limits) catch _ { return true }
-  recipes.undo_limits(edit edited, gap, old_limits, outcome)
+  proof edited.changes_lead_back(track)
+  recipes.undo_limits(edit edited, gap, old_limits, outcome.moved)
   edited == track
 }
 
@@ -273,8 +274,14 @@ pub fn undo_an_insert_that_made_room(
   claim succeeds and result
 
   var edited = copy track
+  split = recipes.note_split(edited, position)
   insertion = edited.insert_making_room(position, before, after) catch _ { return proof_only(true) }
-  recipes.undo_insert(edit edited, insertion)
+  proof edited.insertion_leads_back(track, position, insertion)
+  prove if split.gap is some(gap) {
+    edited.undoes_to(track, insertion.id, gap, split.limits, insertion.moved)
+  }
+
+  recipes.undo_insert(edit edited, split, insertion)
   proof_only(edited.is_same_but_for_used_ids(track))
 }
 

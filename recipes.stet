@@ -2,7 +2,7 @@
 // since a user copies them. They're here to be tested and proved.
 part proofs/recipes
 
-import ./markers { Gap, Insertion, Limits, Marker, MarkerId, Outcome, Shift, Track }
+import ./markers { Gap, Insertion, Limits, Marker, MarkerId, Shift, Track }
 
 pub data Saved {
   start: Int,
@@ -61,13 +61,41 @@ pub fn carry_over(moved: [Shift], new_ids: Map<MarkerId, MarkerId>) -> List<Shif
   carried
 }
 
-// README.md has no steps for these two, so they undo the edit and then put back, as for a resize.
-pub fn undo_limits(edit track: Track, gap: Gap, old_limits: Limits, outcome: Outcome) {
-  _ = track.set_limits_making_room(gap, old_limits)
-  _ = track.put_back(outcome.moved)
+// `old_limits` is what the gap had just before the edit, and `moved` is what the edit reported.
+pub fn undo_limits(edit track: Track, gap: Gap, old_limits: Limits, moved: [Shift]) {
+  spec fits = (old track).fits_once_undone(gap, old_limits, moved)
+
+  claim if fits {
+    succeeds and track.is_undone_from(old track, gap, old_limits, moved)
+  }
+
+  track.set_limits(gap, Limits {})
+  prove if fits { track.fits_once_undone(gap, Limits {}, moved) }
+  _ = track.put_back(moved)
+  prove if fits { track.fits_once_undone(gap, old_limits, []) }
+  track.set_limits(gap, old_limits)
 }
 
-pub fn undo_insert(edit track: Track, insertion: Insertion) {
-  track.remove(insertion.id)
-  _ = track.put_back(insertion.moved)
+// The gap that an insert splits. It has no name if the track has no markers.
+pub data Split { gap: Gap?, limits: Limits }
+
+// Call this just before the insert, with the position that you'll ask for.
+pub fn note_split(track: Track, position: Int) -> Split {
+  claim track.is_split_at(position, result.gap, result.limits)
+
+  markers = track.markers()
+  index = markers.count(marker => marker.position <= position)
+  limits = track.all_limits()[index]
+  if markers.is_empty() { return Split { gap: none, limits } }
+  if index == 0 { return Split { gap: :before(markers[0].id), limits } }
+  Split { gap: :after(markers[index - 1].id), limits }
+}
+
+pub fn undo_insert(edit track: Track, split: Split, insertion: Insertion) {
+  if split.gap is some(gap) {
+    track.remove(insertion.id, joined: Limits {})
+    undo_limits(edit track, gap, split.limits, insertion.moved)
+  } else {
+    track.remove(insertion.id, joined: split.limits)
+  }
 }

@@ -118,7 +118,7 @@ test "new limits that made room are undone" {
   gap = Gap.after(ids[0])
   outcome = track.set_limits_making_room(gap, Limits { min: 50 })
   expect positions(track) == [50, 100]
-  undo_limits(edit track, gap, spacing, outcome)
+  undo_limits(edit track, gap, spacing, outcome.moved)
   expect positions(track) == [60, 100] and track.all_limits() == [free, spacing, free]
 }
 
@@ -126,9 +126,10 @@ test "an insert that made room is undone" {
   spacing = Limits { min: 10, max: 15 }
   var track = Track.new(0, 100, spacing)
   ids = [30, 45].map(position => track.insert(position))
+  split = note_split(track, 37)
   insertion = track.insert_making_room(37)
   expect positions(track) == [27, 37, 47]
-  undo_insert(edit track, insertion)
+  undo_insert(edit track, split, insertion)
   expect positions(track) == [30, 45] and track.markers().map(marker => marker.id) == ids
   expect track.all_limits() == [free, spacing, free]
 }
@@ -138,14 +139,15 @@ fn expect_limits_are_undone(track: Track, gap: Gap, limits: Limits) {
   var edited = copy track
   old_limits = edited.limits(gap) else panic("the gap is on the track")
   outcome = edited.set_limits_making_room(gap, limits) catch _ { return }
-  undo_limits(edit edited, gap, old_limits, outcome)
+  undo_limits(edit edited, gap, old_limits, outcome.moved)
   expect edited == track
 }
 
 fn expect_insert_is_undone(track: Track, position: Int, before: Limits?, after: Limits?) {
   var edited = copy track
+  split = note_split(edited, position)
   insertion = edited.insert_making_room(position, before, after) catch _ { return }
-  undo_insert(edit edited, insertion)
+  undo_insert(edit edited, split, insertion)
   expect edited.markers() == track.markers() and without_ids(edited) == without_ids(track)
 }
 
