@@ -222,11 +222,10 @@ pub fn rebuild_a_saved_track(track: Track, spacing: Limits) -> ProofOnly<Bool> {
       and rebuilt.has_spacing(spacing)
       and rebuilt.all_limits() == track.all_limits()
       and now.size == was.size
-      and every i,
-    marker in was {
-      (now[i].position, now[i].is_locked) == (marker.position, marker.is_locked)
-        and new_ids.get(marker.id) == now[i].id
-    },
+      and every i in 0..was.size {
+        (now[i].position, now[i].is_locked) == (was[i].position, was[i].is_locked)
+          and new_ids.get(was[i].id) == now[i].id
+      },
   )
 }
 
@@ -242,10 +241,9 @@ pub fn carry_over_a_saved_list(track: Track, spacing: Limits, moved: [Shift]) ->
     else return proof_only(moved.any(shift => was.all(marker => marker.id != shift.id)))
 
   proof_only(
-    carried.size == moved.size and every k,
-    shift in moved {
+    carried.size == moved.size and every k in 0..moved.size {
       any i, marker in was {
-        marker.id == shift.id and carried[k] == Shift { ..shift, id: now[i].id }
+        marker.id == moved[k].id and carried[k] == Shift { ..moved[k], id: now[i].id }
       }
     },
   )

@@ -1,5 +1,6 @@
 // The steps that README.md gives for jobs that take several calls. They aren't part of the package,
-// since a user copies them. They're here to be tested and proved.
+// since a user copies them. They're here to be tested and proved, and test/readme.py checks that
+// README.md has the same code.
 part proofs/recipes
 
 import ./markers { Gap, Insertion, Limits, Marker, MarkerId, Shift, Track }

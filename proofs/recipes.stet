@@ -1,4 +1,4 @@
-// The terms and lemmas that help to prove the recipes.
+// The terms that the claims on rebuilding are written in.
 part of recipes
 
 // Whether a track could have been saved as this.
