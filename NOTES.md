@@ -1,11 +1,7 @@
 # Notes
 
 ## Open questions about the spec
-- What should putting back do when a listed marker can't legally go back? The ticket "Undo a move"
-  says that each one goes back, and lists no refusal for this. But after a later change, that could
-  move a locked marker, leave one outside the boundaries, reorder them or break a gap's limits.
-  Rules 1 and 2 come first, so for now the whole request is refused. Going back only part of the
-  way, or pushing other markers, would leave a layout that the user never had or asked for.
+None.
 
 ## Rules that must always hold
 1. My markers stay in order between the boundaries, and every gap stays within its limits.
@@ -28,8 +24,8 @@
 15. If I move or drag a marker, and straight away put back what that move or whole gesture reported,
     the track is exactly as it was. If I then put back that result, it's exactly as the move left
     it.
-16. Putting back sends every listed marker to where its first entry came from, or else is refused.
-    It moves nothing else.
+16. Putting back sends every listed marker to where its first entry came from, or else is refused
+    whole. It moves nothing else.
 17. A list that I've read from a track never changes, and is safe to use, whatever I do to the track
     afterward.
 18. Rebuilding a track by README.md's steps is never refused, and gives the same boundaries,

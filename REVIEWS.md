@@ -1,4 +1,5 @@
 # Reviews
+The owner has since settled point 2 as built, and had points 3, 9, 10, 11 and 13 mended. README.md says what holds today.
 
 ## 2027-01-09, at 9e1193b
 No bug found.

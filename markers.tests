@@ -551,6 +551,14 @@ test "putting back is refused if a marker would crowd or pass one that isn't lis
   expect track == before
 }
 
+test "putting back is refused whole if a later move has carried a marker past its way back" {
+  var (track, a, b, _) = three_markers()
+  first = track.move_to(a, 32).moved
+  _ = track.move_to(b, 10)
+  expect track.put_back(first) fails :too_narrow(apart)
+  expect track.positions() == [0, 10, 80]
+}
+
 test "markers with no minimum between them can be put back together, but not past each other" {
   var track = Track.new(0, 100)
   ids = [30, 45].map(position => track.insert(position))
