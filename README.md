@@ -105,7 +105,7 @@ Use an id only with the track that it came from. Every track numbers its markers
 
 `Limits { min, max }` are inclusive, and either can be left out. A negative `min`, or a `max` below it, is a caller's bug and panics, so pass numbers that a user typed through `Limits.checked(min, max)`, which returns none for those.
 
-A call takes at most time in proportion to the number of markers, and for `put_back`, the length of its list. A drag step took 5 µs with 1,000 markers, and 7 ms with a million. Finding a marker by its id takes a search, so a call for each marker adds up: setting every gap's limits took 0.04 s with 10,000 markers, and 19 s with 200,000. The steps for reopening a track, below, only search for the markers that they lock. Making room goes over the whole track even if nothing has to move, and took under 1 ms with 10,000 markers and 65 ms with a million. From Python, putting back took 12 ms for 20,000 markers, and 1 to 2 s for a million.
+A call takes at most time in proportion to the number of markers, and for `put_back`, the length of its list. A drag step took 5 µs with 1,000 markers, and 7 ms with a million. Finding a marker by its id takes a search, so a call for each marker adds up: setting every gap's limits took 0.04 s with 10,000 markers, and 19 s with 200,000. The steps for reopening a track, below, only search for the markers that they lock. From Python, they took under 1 s for a million unlocked markers, 0.1 s for 20,000 locked ones and 6 s for 200,000 locked ones. Making room goes over the whole track even if nothing has to move, and took under 1 ms with 10,000 markers and 65 ms with a million. From Python, putting back took 12 ms for 20,000 markers, and 1 to 2 s for a million.
 
 ## Undoing an edit that made room
 The gap's new limits can stop the markers from going back, and its old ones may not fit until they have. So the gap has to have no limits in between. These steps always work if you follow them straight after the edit.
