@@ -308,6 +308,40 @@ fn three_markers() -> (Track, MarkerId, MarkerId, MarkerId) {
 
 fn went(id: MarkerId, from: Int, to: Int) -> Shift { Shift { id, from, to } }
 
+test "a gap that's given only a maximum loses the spacing's minimum" {
+  var (track, a, _, _) = three_markers()
+  track.set_limits(:after(a), Limits { max: 20 })
+  expect track.move_to(a, 45)
+    == Outcome { position: 45, moved: [went(a, 30, 45)], stopped_by: none }
+  expect track.positions() == [45, 45, 80]
+}
+
+test "removing a marker drops the limits of the gap after it" {
+  var (track, a, b, c) = three_markers()
+  track.set_limits(:after(b), Limits { min: 30 })
+  track.remove(b)
+  expect track.limits(:after(a)) == apart
+  expect track.move_to(c, 40)
+    == Outcome { position: 40, moved: [went(c, 80, 40)], stopped_by: none }
+  expect track.positions() == [30, 40]
+}
+
+test "a marker carries both of its neighbors when the spacing is exact" {
+  var track = Track.new(0, 100, Limits { min: 10, max: 10 })
+  ids = [30, 40, 50].map(position => track.insert(position))
+  expect track.move_to(ids[1], 95).stopped_by == :end
+  expect track.positions() == [80, 90, 100]
+}
+
+test "a locked marker can be held, but stays where it is" {
+  var (track, _, b, _) = three_markers()
+  track.lock(b)
+  track.begin_drag(b)
+  expect track.drag_to(60) == Outcome { position: 45, moved: [], stopped_by: :lock(b) }
+  expect track.drag_to(45) == Outcome { position: 45, moved: [], stopped_by: none }
+  expect track.end_drag().is_empty()
+}
+
 test "a boundary pushes markers up to the other boundary, and leaves them there" {
   var (track, a, b, c) = three_markers()
   expect track.move_boundary(:end, 50)
@@ -464,6 +498,26 @@ test "no room is made between locks that are too close, or off the track" {
   expect track == before
 }
 
+test "a new marker isn't tried on the other side of a lock, even if there's room there" {
+  var (track, a, b, _) = three_markers()
+  for id in [a, b] { track.lock(id) }
+  expect track.insert_making_room(44) fails :too_close(:lock(a), :lock(b))
+  insertion = track.insert_making_room(45)
+  expect insertion
+    == Insertion { id: track.markers()[2].id, position: 55, moved: [], stopped_by: :lock(b) }
+}
+
+test "when a locked marker names a gap, only the far side gives way" {
+  var (track, a, _, _) = three_markers()
+  track.lock(a)
+  expect track.set_limits_making_room(:after(a), Limits { min: 61 }) fails :too_close(
+    :lock(a),
+    :end,
+  )
+  expect track.set_limits_making_room(:after(a), Limits { min: 60 }).stopped_by is none
+  expect track.positions() == [30, 90, 100]
+}
+
 test "putting back a move undoes it, and putting back that result redoes it" {
   var (track, a, b, c) = three_markers()
   before = copy track
@@ -540,6 +594,18 @@ test "putting back is refused if a boundary has since passed the place" {
   before = copy track
   expect track.put_back(moved) fails :outside_track
   expect track == before
+}
+
+test "a boundary's drag is put back once the boundary has been moved back" {
+  var (track, _, b, c) = three_markers()
+  track.begin_boundary_drag(:end)
+  for target in [10, 50] { _ = track.drag_to(target) }
+  moved = track.end_drag()
+  expect moved == [went(b, 45, 40), went(c, 80, 50)]
+  expect track.put_back(moved) fails :outside_track
+  _ = track.move_boundary(:end, 100)
+  _ = track.put_back(moved)
+  expect track.positions() == [30, 45, 80]
 }
 
 test "putting back is refused if a marker would crowd or pass one that isn't listed" {

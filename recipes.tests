@@ -134,6 +134,18 @@ test "an insert that made room is undone" {
   expect track.all_limits() == [free, spacing, free]
 }
 
+test "an insert is undone even if it landed far from the position that was asked for" {
+  var track = Track.new(0, 100, Limits { min: 10 })
+  for position in [30, 45, 80] { _ = track.insert(position) }
+  split = note_split(track, 40)
+  insertion = track.insert_making_room(40, before: Limits { min: 60 })
+  expect insertion.position == 60 and insertion.stopped_by == :start
+  expect positions(track) == [0, 60, 70, 80]
+  undo_insert(edit track, split, insertion)
+  expect positions(track) == [30, 45, 80]
+  expect track.all_limits().map(gap => gap.min) == [0, 10, 10, 0]
+}
+
 // These two make room on a copy of a track, and if that's accepted, undo it.
 fn expect_limits_are_undone(track: Track, gap: Gap, limits: Limits) {
   var edited = copy track
