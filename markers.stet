@@ -91,10 +91,17 @@ type Drag { index: Int, origin: List<Marker> }
 
 // A line with two boundaries, and the markers between them.
 pub type Track {
+  // The start, the markers in order, and then the end. The boundaries are kept as locked markers
+  // with `boundary_id`. A place in this list is called `index`.
   points: List<Marker>,
+  // The limits of each gap. A place in this list is called `at`, and that gap lies between
+  // `points[at]` and `points[at + 1]`. So the end is `points[gaps.size]`.
   gaps: List<Limits>,
+  // The limits that a gap between two markers starts with.
   spacing: Limits,
+  // The newest id that's been given out, or 0 if none has.
   last_id: Size,
+  // This is none between gestures.
   drag: Drag? = none,
 }
   claim chain.is_legal(@points, @gaps)
@@ -168,7 +175,7 @@ export fn Track.get(self, id: MarkerId) -> Marker? {
 
 // Returns none if the gap's marker isn't on the track.
 export fn Track.limits(self, gap: Gap) -> Limits? {
-  claim if @gap_index(gap) is some(index) { result == @all_limits()[index] } else { result is none }
+  claim if @gap_index(gap) is some(at) { result == @all_limits()[at] } else { result is none }
 
   @gaps[try @gap_index(gap)]
 }

@@ -2,13 +2,13 @@
 part of markers
 
 // The markers are in order, so a binary search finds the gap that a position is in.
-proof fn Track.finds_gap(self, position: Int, split: Int) {
-  require 0 <= split < @gaps.size
-  require split == 0 or @points[split].position <= position
-  require split == @gaps.size - 1 or position < @points[split + 1].position
-  claim split == @gap_at(position)
+proof fn Track.finds_gap(self, position: Int, at: Int) {
+  require 0 <= at < @gaps.size
+  require at == 0 or @points[at].position <= position
+  require at == @gaps.size - 1 or position < @points[at + 1].position
+  claim at == @gap_at(position)
 
-  prove @inner_points()[..split].count(marker => marker.position <= position) == split
+  prove @inner_points()[..at].count(marker => marker.position <= position) == at
 }
 
 // The shifts between two layouts name only markers of those layouts, and each says where its marker

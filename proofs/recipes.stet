@@ -13,15 +13,9 @@ pub spec fn Saved.is_legal(self) -> Bool {
     }
 }
 
-// Where the gap at `index` begins. The end comes after the last gap.
-spec fn Saved.edge(self, index: Int) -> Int {
-  if index <= 0 {
-    @start
-  } else if index > @markers.size {
-    @end
-  } else {
-    @markers[index - 1].position
-  }
+// Where the gap at `at` begins. The end comes after the last gap.
+spec fn Saved.edge(self, at: Int) -> Int {
+  if at <= 0 { @start } else if at > @markers.size { @end } else { @markers[at - 1].position }
 }
 
 // Whether a track has just the first `count` saved markers, and `new_ids` leads to each of them.

@@ -39,14 +39,14 @@ export fn Track.insert(
   claim if succeeds { @last_id == old @last_id + 1 }
 
   @refuse_during_drag()
-  (split, limits_before, limits_after) = @plan_split(position, before, after)
-  check_gap(@points[split].position, position, limits_before)
-  check_gap(position, @points[split + 1].position, limits_after)
+  (at, limits_before, limits_after) = @plan_split(position, before, after)
+  check_gap(@points[at].position, position, limits_before)
+  check_gap(position, @points[at + 1].position, limits_after)
 
   id = issue_id(edit @last_id)
-  @points.insert(split + 1, Marker { id, position, is_locked: false })
-  @gaps[split] = limits_before
-  @gaps.insert(split + 1, limits_after)
+  @points.insert(at + 1, Marker { id, position, is_locked: false })
+  @gaps[at] = limits_before
+  @gaps.insert(at + 1, limits_after)
   id
 }
 
@@ -97,14 +97,14 @@ export fn Track.insert_making_room(
   claim if succeeds { @last_id == old @last_id + 1 }
 
   @refuse_during_drag()
-  (split, limits_before, limits_after) = @plan_split(position, before, after)
-  index = split + 1
+  (at, limits_before, limits_after) = @plan_split(position, before, after)
+  index = at + 1
 
   // This works on copies, so that a refusal changes nothing.
   var points = copy @points, gaps = copy @gaps, last_id = @last_id
   id = issue_id(edit last_id)
   points.insert(index, Marker { id, position, is_locked: false })
-  gaps[split] = limits_before
+  gaps[at] = limits_before
   gaps.insert(index, limits_after)
   prove points == crowded and gaps == split_gaps
   solution = chain.make_room(points, gaps, index, index - 1, index + 1) catch reason {
@@ -161,11 +161,11 @@ export fn Track.remove(edit self, id: MarkerId, joined: Limits? = none) fails Re
 export fn Track.set_limits(edit self, gap: Gap, limits: Limits) fails Refusal {
   claim succeeds
     == (old @drag is none
-      and (old self).gap_index(gap) is some(index)
-      and chain.is_legal(old @points, (old @gaps).with_item_at(index, limits)))
+      and (old self).gap_index(gap) is some(at)
+      and chain.is_legal(old @points, (old @gaps).with_item_at(at, limits)))
   claim if fails reason {
-    if old @drag is none and (old self).gap_index(gap) is some(index) {
-      reason.is_first_misfit(old @points, (old @gaps).with_item_at(index, limits))
+    if old @drag is none and (old self).gap_index(gap) is some(at) {
+      reason.is_first_misfit(old @points, (old @gaps).with_item_at(at, limits))
     } else {
       reason == (old self).busy_or_unknown()
     }
@@ -174,13 +174,13 @@ export fn Track.set_limits(edit self, gap: Gap, limits: Limits) fails Refusal {
   claim if fails { identical(self, old self) } else { @limits(gap) == limits }
   claim identical(self, Track { ..old self, gaps: @gaps })
   claim if succeeds {
-    (old self).gap_index(gap) is some(index) and @gaps == (old @gaps).with_item_at(index, limits)
+    (old self).gap_index(gap) is some(at) and @gaps == (old @gaps).with_item_at(at, limits)
   }
 
   @refuse_during_drag()
-  index = @gap_index(gap) else fail :unknown_marker
-  check_gap(@points[index].position, @points[index + 1].position, limits)
-  @gaps[index] = limits
+  at = @gap_index(gap) else fail :unknown_marker
+  check_gap(@points[at].position, @points[at + 1].position, limits)
+  @gaps[at] = limits
 }
 
 // Like `set_limits`, but pushes or pulls markers as far as it must for the gap to fit. The marker
@@ -245,7 +245,7 @@ export fn Track.unlock(edit self, id: MarkerId) fails Refusal {
   @set_locked(id, false)
 }
 
-// Returns the index of the gap that a new marker splits, and the limits of its two halves.
+// Returns the place of the gap that a new marker splits, and the limits of its two halves.
 fn Track.plan_split(self, position: Int, before: Limits?, after: Limits?) -> (Int, Limits, Limits)
     fails Refusal {
   claim never allocates
@@ -256,13 +256,13 @@ fn Track.plan_split(self, position: Int, before: Limits?, after: Limits?) -> (In
   }
 
   if not @start() <= position <= @end() { fail :outside_track }
-  split = @inner_points().partition_point(marker => marker.position <= position)
-  proof @finds_gap(position, split)
-  is_first = split == 0
-  is_last = split == @gaps.size - 1
-  limits_before = before else if is_last and not is_first { @spacing } else { @gaps[split] }
-  limits_after = after else if is_first and not is_last { @spacing } else { @gaps[split] }
-  (split, limits_before, limits_after)
+  at = @inner_points().partition_point(marker => marker.position <= position)
+  proof @finds_gap(position, at)
+  is_first = at == 0
+  is_last = at == @gaps.size - 1
+  limits_before = before else if is_last and not is_first { @spacing } else { @gaps[at] }
+  limits_after = after else if is_first and not is_last { @spacing } else { @gaps[at] }
+  (at, limits_before, limits_after)
 }
 
 fn issue_id(edit last_id: Size) -> MarkerId {

@@ -26,8 +26,8 @@ fn Track.boundary_index(self, boundary: Boundary) -> Int {
 
 // Where a gap is in `gaps`.
 fn Track.gap_index(self, gap: Gap) -> Int? {
-  claim every i in 0..@gaps.size { (result == i) == gap.names(@points, i) }
-  claim if result is some(index) { 0 <= index < @gaps.size }
+  claim every at in 0..@gaps.size { (result == at) == gap.names(@points, at) }
+  claim if result is some(at) { 0 <= at < @gaps.size }
 
   match gap {
     :before(id) => (try @index_of(id)) - 1

@@ -2,11 +2,11 @@
 // the code that they check, and have to stay separate from it, so that one slip can't change both.
 part of markers
 
-// Whether this is a name for the gap between the points at `index` and `index + 1`.
-spec fn Gap.names(self, points: [Marker], index: Int) -> Bool {
+// Whether this is a name for the gap between the points at `at` and `at + 1`.
+spec fn Gap.names(self, points: [Marker], at: Int) -> Bool {
   match self {
-    :before(id) => 0 <= index < points.size - 2 and points[index + 1].id == id
-    :after(id) => 0 < index < points.size - 1 and points[index].id == id
+    :before(id) => 0 <= at < points.size - 2 and points[at + 1].id == id
+    :after(id) => 0 < at < points.size - 1 and points[at].id == id
   }
 }
 
