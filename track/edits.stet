@@ -39,14 +39,12 @@ export fn Track.insert(
   claim if succeeds { @last_id == old @last_id + 1 }
 
   @refuse_during_drag()
-  (at, limits_before, limits_after) = @plan_split(position, before, after)
-  check_gap(@points[at].position, position, limits_before)
-  check_gap(position, @points[at + 1].position, limits_after)
+  plan = @plan_split(position, before, after)
+  check_gap(@points[plan.at].position, position, plan.before)
+  check_gap(position, @points[plan.at + 1].position, plan.after)
 
   id = issue_id(edit @last_id)
-  @points.insert(at + 1, Marker { id, position, is_locked: false })
-  @gaps[at] = limits_before
-  @gaps.insert(at + 1, limits_after)
+  plan.apply(edit @points, edit @gaps, id)
   id
 }
 
@@ -97,15 +95,13 @@ export fn Track.insert_making_room(
   claim if succeeds { @last_id == old @last_id + 1 }
 
   @refuse_during_drag()
-  (at, limits_before, limits_after) = @plan_split(position, before, after)
-  index = at + 1
+  plan = @plan_split(position, before, after)
+  index = plan.at + 1
 
   // This works on copies, so that a refusal changes nothing.
   var points = copy @points, gaps = copy @gaps, last_id = @last_id
   id = issue_id(edit last_id)
-  points.insert(index, Marker { id, position, is_locked: false })
-  gaps[at] = limits_before
-  gaps.insert(index, limits_after)
+  plan.apply(edit points, edit gaps, id)
   prove points == crowded and gaps == split_gaps
   solution = chain.make_room(points, gaps, index, index - 1, index + 1) catch reason {
     fail refusal_for(reason, points)
@@ -245,14 +241,17 @@ export fn Track.unlock(edit self, id: MarkerId) fails Refusal {
   @set_locked(id, false)
 }
 
-// Returns the place of the gap that a new marker splits, and the limits of its two halves.
-fn Track.plan_split(self, position: Int, before: Limits?, after: Limits?) -> (Int, Limits, Limits)
+// How a new marker at `position` splits the gap `at`, and the limits of the two halves.
+type SplitPlan { at: Int, position: Int, before: Limits, after: Limits }
+
+fn Track.plan_split(self, position: Int, before: Limits?, after: Limits?) -> SplitPlan
     fails Refusal {
   claim never allocates
   claim if @start() <= position <= @end() { succeeds } else { fails :outside_track }
-  claim if succeeds { 0 <= result.0 < @gaps.size }
+  claim if succeeds { 0 <= result.at < @gaps.size and result.position == position }
   claim if succeeds {
-    result.0 == @gap_at(position) and (result.1, result.2) == @halves(result.0, before, after)
+    result.at == @gap_at(position)
+      and (result.before, result.after) == @halves(result.at, before, after)
   }
 
   if not @start() <= position <= @end() { fail :outside_track }
@@ -260,9 +259,21 @@ fn Track.plan_split(self, position: Int, before: Limits?, after: Limits?) -> (In
   proof @finds_gap(position, at)
   is_first = at == 0
   is_last = at == @gaps.size - 1
-  limits_before = before else if is_last and not is_first { @spacing } else { @gaps[at] }
-  limits_after = after else if is_first and not is_last { @spacing } else { @gaps[at] }
-  (at, limits_before, limits_after)
+  SplitPlan {
+    at,
+    position,
+    before: before else if is_last and not is_first { @spacing } else { @gaps[at] },
+    after: after else if is_first and not is_last { @spacing } else { @gaps[at] },
+  }
+}
+
+// Adds the marker and splits its gap, whether or not the halves fit.
+fn SplitPlan.apply(self, edit points: List<Marker>, edit gaps: List<Limits>, id: MarkerId) {
+  proved require 0 <= @at < gaps.size and points.size == gaps.size + 1
+
+  points.insert(@at + 1, Marker { id, position: @position, is_locked: false })
+  gaps[@at] = @before
+  gaps.insert(@at + 1, @after)
 }
 
 fn issue_id(edit last_id: Size) -> MarkerId {
