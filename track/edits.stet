@@ -109,8 +109,8 @@ export fn Track.insert_making_room(
 
   // The new marker was never at the asked position, so it doesn't count as having moved from there.
   points[index].position = solution.points[index].position
-  Outcome { position: landed, moved, stopped_by } = describe(points, solution, index)
-  @points = take solution.points
+  Outcome { position: landed, moved, stopped_by } = adopt(edit points, solution, index)
+  @points = points
   @gaps = gaps
   @last_id = last_id
   Insertion { id, position: landed, moved, stopped_by }
@@ -207,15 +207,14 @@ export fn Track.set_limits_making_room(edit self, gap: Gap, limits: Limits) -> O
 
   @refuse_during_drag()
   index = @index_of(gap.marker()) else fail :unknown_marker
-  at = if gap is :before(_) { index - 1 } else { index }
+  at = gap.beside(index)
   var gaps = copy @gaps
   gaps[at] = limits
   solution = chain.make_room(@points, gaps, index, at, at + 1) catch reason {
     fail refusal_for(reason, @points)
   }
 
-  outcome = describe(@points, solution, index)
-  @points = take solution.points
+  outcome = adopt(edit @points, solution, index)
   @gaps = gaps
   outcome
 }
@@ -288,6 +287,7 @@ internal fn out_of_ids(inserts: Size) -> never {
   panic("the track has run out of ids, after {inserts} inserts")
 }
 
+// The limits that are left by default when the point at `index` is removed.
 fn Track.joined_limits(self, index: Int) -> Limits {
   proved require 0 < index < @gaps.size
   claim never allocates
@@ -296,6 +296,7 @@ fn Track.joined_limits(self, index: Int) -> Limits {
   if index == @inner_points().size { @gaps[index] } else { @gaps[index - 1] }
 }
 
+// Tells why there's no room in the caller's terms, with locks and boundaries in place of indexes.
 fn refusal_for(reason: chain.NoRoom, points: [Marker]) -> Refusal {
   proved require 0 <= reason.locks.left <= reason.locks.right < points.size
 

@@ -29,15 +29,23 @@ fn Track.gap_index(self, gap: Gap) -> Int? {
   claim every at in 0..@gaps.size { (result == at) == gap.names(@points, at) }
   claim if result is some(at) { 0 <= at < @gaps.size }
 
-  match gap {
-    :before(id) => (try @index_of(id)) - 1
-    :after(id) => @index_of(id)
-  }
+  gap.beside(try @index_of(gap.marker()))
 }
 
+// The marker that names a gap.
 fn Gap.marker(self) -> MarkerId {
   match self {
     :before(id) | :after(id) => id
+  }
+}
+
+// Where a gap is in `gaps`, given where the marker that names it is in `points`.
+fn Gap.beside(self, index: Int) -> Int {
+  proved require index > 0
+
+  match self {
+    :before(_) => index - 1
+    :after(_) => index
   }
 }
 
@@ -55,16 +63,19 @@ fn check_gap(from: Int, to: Int, limits: Limits) fails Refusal {
   if width > limits.widest() { fail :too_wide(limits) }
 }
 
-// Says what will change if a solution replaces the points in `before`.
-fn describe(before: [Marker], solution: chain.Solution, index: Int) -> Outcome {
-  proved require before.size == solution.points.size >= 2 and 0 <= index < before.size
-  proved require if solution.blocker is some(blocker) { 0 <= blocker < before.size }
+// Replaces `points` with a solution's, and reports that as a move of the point at `index`.
+fn adopt(edit points: List<Marker>, take solution: chain.Solution, index: Int) -> Outcome {
+  proved require points.size == solution.points.size >= 2 and 0 <= index < points.size
+  proved require if solution.blocker is some(blocker) { 0 <= blocker < points.size }
 
-  Outcome {
+  outcome = Outcome {
     position: solution.points[index].position,
-    moved: shifts(before, solution.points),
-    stopped_by: solution.blocker.map(blocker => stop_at(before, blocker)),
+    moved: shifts(points, solution.points),
+    stopped_by: solution.blocker.map(blocker => stop_at(points, blocker)),
   }
+
+  points = take solution.points
+  outcome
 }
 
 fn stop_at(points: [Marker], index: Int) -> Stop {

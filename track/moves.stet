@@ -85,9 +85,7 @@ export fn Track.drag_to(edit self, target: Int) -> Outcome fails Refusal {
 
   drag = @drag else fail :no_drag
   solution = chain.solve(drag.origin, @gaps, drag.index, target)
-  outcome = describe(@points, solution, drag.index)
-  @points = take solution.points
-  outcome
+  adopt(edit @points, solution, drag.index)
 }
 
 // Ends the gesture and leaves everything where it is. Returns the markers that the gesture moved.
@@ -140,7 +138,5 @@ fn Track.move_point(edit self, index: Int, target: Int) -> Outcome {
   proved require @drag is none and 0 <= index < @points.size
 
   solution = chain.solve(@points, @gaps, index, target)
-  outcome = describe(@points, solution, index)
-  @points = take solution.points
-  outcome
+  adopt(edit @points, solution, index)
 }
