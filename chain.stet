@@ -226,7 +226,7 @@ fn solve_between(
 
   claim result.answers(points, gaps, index, target)
 
-  (position, blocker) = if index == 0 or index == gaps.size {
+  Landing { position, blocker } = if index == 0 or index == gaps.size {
     find_boundary_landing(points, gaps, index, locks, target)
   } else {
     find_landing(points, gaps, index, locks, target)
@@ -269,7 +269,10 @@ fn nearest_locks(points: [Marker], from: Int, to: Int) -> Locks {
   Locks { left, right }
 }
 
-// Returns the legal position that's nearest to `target`, and the lock to blame if that falls short.
+// Where a point ends up. If it fell short, `blocker` is the index of the lock that stopped it.
+type Landing { position: Int, blocker: Int? }
+
+// Finds the legal position that's nearest to `target`.
 //
 // The point stops when the gaps up to the lock ahead are all at their narrowest, or those back to
 // the lock behind are all at their widest. If both happen at once, the lock ahead is blamed.
@@ -279,21 +282,22 @@ fn find_landing(
   index: Int,
   locks: Locks,
   target: Int,
-) -> (Int, Int?) {
+) -> Landing {
   proved require can_mend(points, gaps, index, locks)
   proved require target == points[index].position or is_plain_move(points, gaps, index, locks)
-  claim can_span(gaps, locks.left, index, result.0 - points[locks.left].position)
-  claim can_span(gaps, index, locks.right, points[locks.right].position - result.0)
-  claim (result.1 is none) == (result.0 == target)
-  claim if result.1 is some(blocker) {
+  claim can_span(gaps, locks.left, index, result.position - points[locks.left].position)
+  claim can_span(gaps, index, locks.right, points[locks.right].position - result.position)
+  claim (result.blocker is none) == (result.position == target)
+  claim if result.blocker is some(blocker) {
     (blocker == locks.left or blocker == locks.right)
-      and is_taut(gaps, index, result.0, target, blocker, points[blocker].position)
+      and is_taut(gaps, index, result.position, target, blocker, points[blocker].position)
   }
 
   // The lock behind is only blamed if there's slack before the one ahead.
-  claim if result.1 is some(blocker) and blocker != index {
-    ahead = if result.0 < target { locks.right } else { locks.left }
-    blocker == ahead or not is_taut(gaps, index, result.0, target, ahead, points[ahead].position)
+  claim if result.blocker is some(blocker) and blocker != index {
+    ahead = if result.position < target { locks.right } else { locks.left }
+    blocker == ahead
+      or not is_taut(gaps, index, result.position, target, ahead, points[ahead].position)
   }
 
   Locks { left, right } = locks
@@ -307,18 +311,24 @@ fn find_landing(
   if target >= points[index].position {
     pushed = points[right].position - narrowest_span(gaps[index..right])
     pulled = points[left].position + widest_span(gaps[left..index])
-    if pushed < target and pushed <= pulled { return (Int(pushed), right) }
-    if pulled < target { return (Int(pulled), left) }
+    if pushed < target and pushed <= pulled {
+      return Landing { position: Int(pushed), blocker: right }
+    }
+
+    if pulled < target { return Landing { position: Int(pulled), blocker: left } }
   }
 
   if target <= points[index].position {
     pushed = points[left].position + narrowest_span(gaps[left..index])
     pulled = points[right].position - widest_span(gaps[index..right])
-    if pushed > target and pushed >= pulled { return (Int(pushed), left) }
-    if pulled > target { return (Int(pulled), right) }
+    if pushed > target and pushed >= pulled {
+      return Landing { position: Int(pushed), blocker: left }
+    }
+
+    if pulled > target { return Landing { position: Int(pulled), blocker: right } }
   }
 
-  (target, none)
+  Landing { position: target, blocker: none }
 }
 
 // Like `find_landing`, for a boundary. It's one of `locks` itself, so only the other can stop it.
@@ -328,7 +338,7 @@ fn find_boundary_landing(
   index: Int,
   locks: Locks,
   target: Int,
-) -> (Int, Int?) {
+) -> Landing {
   proved require can_mend(points, gaps, index, locks) and locks.left < locks.right
   proved require index == locks.left or index == locks.right
   claim can_span(
@@ -336,15 +346,15 @@ fn find_boundary_landing(
     locks.left,
     locks.right,
     if index == locks.left {
-      points[locks.right].position - result.0
+      points[locks.right].position - result.position
     } else {
-      result.0 - points[locks.left].position
+      result.position - points[locks.left].position
     },
   )
-  claim (result.1 is none) == (result.0 == target)
-  claim if result.1 is some(blocker) {
+  claim (result.blocker is none) == (result.position == target)
+  claim if result.blocker is some(blocker) {
     blocker == (if index == locks.left { locks.right } else { locks.left })
-      and is_taut(gaps, index, result.0, target, blocker, points[blocker].position)
+      and is_taut(gaps, index, result.position, target, blocker, points[blocker].position)
   }
 
   Locks { left, right } = locks
@@ -356,9 +366,9 @@ fn find_boundary_landing(
     (left, points[left].position + narrowest, points[left].position + widest)
   }
 
-  if target < low { return (Int(low), lock) }
-  if target > high { return (Int(high), lock) }
-  (target, none)
+  if target < low { return Landing { position: Int(low), blocker: lock } }
+  if target > high { return Landing { position: Int(high), blocker: lock } }
+  Landing { position: target, blocker: none }
 }
 
 fn narrowest_span(gaps: [Limits]) -> i128 {
