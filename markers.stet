@@ -6,7 +6,7 @@ pub module
 // This file has the types, the rules that every call keeps, and the calls that make or read a
 // track. The calls that change one are in the first three of these parts.
 part track/edits, track/moves, track/put_back, track/helpers, track/terms
-part proofs/markers
+part proofs/markers, proofs/markers_for_recipes
 
 must only panic explicitly
 must terminate

@@ -195,7 +195,7 @@ pub fn undo_many_moves(track: Track, moves: [(MarkerId, Int)]) -> Bool {
 
   var edited = copy track, history = List<Shift>()
   for (id, target) in moves {
-    invariant edited.goes_back_to(track, history)
+    invariant edited.put_back_would_give(track, history)
 
     spec before = edited
     outcome = edited.move_to(id, target) catch _ { continue }
@@ -276,7 +276,7 @@ pub fn undo_an_insert_that_made_room(
   insertion = edited.insert_making_room(position, before, after) catch _ { return proof_only(true) }
   proof edited.insertion_leads_back(track, position, insertion)
   prove if split.gap is some(gap) {
-    edited.undoes_to(track, insertion.id, gap, split.limits, insertion.moved)
+    edited.undo_insert_would_give(track, insertion.id, gap, split.limits, insertion.moved)
   }
 
   recipes.undo_insert(edit edited, split, insertion)

@@ -64,16 +64,16 @@ pub fn carry_over(moved: [Shift], new_ids: Map<MarkerId, MarkerId>) -> List<Shif
 
 // `old_limits` is what the gap had just before the edit, and `moved` is what the edit reported.
 pub fn undo_limits(edit track: Track, gap: Gap, old_limits: Limits, moved: [Shift]) {
-  spec fits = (old track).fits_once_undone(gap, old_limits, moved)
+  spec fits = (old track).can_undo_limits(gap, old_limits, moved)
 
   claim if fits {
-    succeeds and track.is_undone_from(old track, gap, old_limits, moved)
+    succeeds and track.is_after_undo_limits(old track, gap, old_limits, moved)
   }
 
   track.set_limits(gap, Limits {})
-  prove if fits { track.fits_once_undone(gap, Limits {}, moved) }
+  prove if fits { track.can_undo_limits(gap, Limits {}, moved) }
   _ = track.put_back(moved)
-  prove if fits { track.fits_once_undone(gap, old_limits, []) }
+  prove if fits { track.can_undo_limits(gap, old_limits, []) }
   track.set_limits(gap, old_limits)
 }
 
