@@ -1,5 +1,9 @@
 // Laws of the package, in the terms that a user of the package sees. This file is only
 // here for its proofs, and can't be imported.
+//
+// A law that compares the results of several calls returns whether it held. That's a plain Bool
+// where it can be, since code can run that. It's a `ProofOnly<Bool>` only where the comparison
+// needs `every` or a spec function, which code can't use.
 import ./markers { Boundary, Gap, Limits, MarkerId, Refusal, Shift, Track }
 import ./recipes
 
@@ -58,7 +62,7 @@ pub fn drag_ends_as_move_does(track: Track, id: MarkerId, targets: [Int], last: 
   _ = dragged.drag_to(last)
   _ = dragged.end_drag()
   _ = moved.move_to(id, last)
-  dragged.markers() == moved.markers()
+  dragged == moved
 }
 
 // The same three laws hold when the gesture holds a boundary.
@@ -152,13 +156,7 @@ pub fn undo_and_redo_a_move(track: Track, id: MarkerId, target: Int) -> Bool {
 
   var edited = copy track
   moved = edited.move_to(id, target).moved
-  after = copy edited
-  proof edited.changes_lead_back(track)
-  undone = edited.put_back(moved)
-  if edited != track { return false }
-  proof edited.changes_lead_back(after)
-  _ = edited.put_back(undone)
-  edited == after
+  undoes_and_redoes(track, edited, moved)
 }
 
 // The same goes for a whole gesture, wherever the pointer went.
@@ -169,10 +167,18 @@ pub fn undo_and_redo_a_drag(track: Track, id: MarkerId, targets: [Int]) -> Bool 
   edited.begin_drag(id)
   for target in targets { _ = edited.drag_to(target) }
   moved = edited.end_drag()
-  after = copy edited
-  proof edited.changes_lead_back(track)
+  undoes_and_redoes(track, edited, moved)
+}
+
+// Whether putting back `moved` turns `after` into `before`, and putting back that result turns it
+// into `after` again.
+fn undoes_and_redoes(before: Track, after: Track, moved: [Shift]) -> Bool {
+  proved require after.has_same_markers(before)
+
+  var edited = copy after
+  proof edited.changes_lead_back(before)
   undone = edited.put_back(moved)
-  if edited != track { return false }
+  if edited != before { return false }
   proof edited.changes_lead_back(after)
   _ = edited.put_back(undone)
   edited == after

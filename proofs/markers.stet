@@ -44,9 +44,14 @@ spec fn have_same_markers(before: [Marker], after: [Marker]) -> Bool {
     }
 }
 
+// The same, for two tracks. A law can't read their points itself.
+internal spec fn Track.has_same_markers(self, earlier: Track) -> Bool {
+  have_same_markers(earlier.points, @points)
+}
+
 // Putting back the shifts from an earlier layout gives that layout.
 internal proof fn Track.changes_lead_back(self, earlier: Track) {
-  require have_same_markers(earlier.points, @points)
+  require @has_same_markers(earlier)
   claim @has_all(changes(earlier.points, @points))
   claim @with_origins(changes(earlier.points, @points)) == earlier.points
 
@@ -57,7 +62,7 @@ internal proof fn Track.changes_lead_back(self, earlier: Track) {
 internal spec fn Track.put_back_would_give(self, earlier: Track, moved: [Shift]) -> Bool {
   @has_all(moved)
     and @with_origins(moved) == earlier.points
-    and have_same_markers(earlier.points, @points)
+    and @has_same_markers(earlier)
     and keeps_locks(@points, earlier.points)
     and identical(self, Track { ..earlier, points: @points })
 }
@@ -69,7 +74,7 @@ internal proof fn Track.joined_changes_lead_back(
   first: Track,
   moved: [Shift],
 ) {
-  require before.put_back_would_give(first, moved), have_same_markers(before.points, @points)
+  require before.put_back_would_give(first, moved), @has_same_markers(before)
   claim @has_all(moved + changes(before.points, @points))
   claim @with_origins(moved + changes(before.points, @points)) == first.points
 
