@@ -1,15 +1,11 @@
+import ./markers { free, positions, three_markers, track_with }
 import ./tests/model { Position, SmallLimits, Step, track_after }
-
-const free = Limits {}
-
-fn positions(track: Track) -> List<Int> { track.markers().map(marker => marker.position) }
 
 test "a rebuilt track has the same positions, locks, limits and spacing" {
   spacing = Limits { min: 10, max: 40 }
   first = Limits { min: 5 }
   last = Limits { max: 30 }
-  var track = Track.new(0, 100, spacing)
-  ids = [30, 45, 80].map(position => track.insert(position))
+  var (track, ids) = track_with(spacing, [30, 45, 80])
   track.lock(ids[1])
   track.set_limits(:before(ids[0]), first)
   track.set_limits(:after(ids[2]), last)
@@ -30,8 +26,7 @@ test "an empty track is rebuilt with the limits of its one gap" {
 }
 
 test "a list that's carried over puts back the marker that had moved" {
-  var track = Track.new(0, 100)
-  ids = [50, 30].map(position => track.insert(position))
+  var (track, ids) = track_with(free, [50, 30])
   moved = track.move_to(ids[0], 80).moved
 
   var (rebuilt, new_ids) = rebuild(save(track, free))
@@ -41,8 +36,7 @@ test "a list that's carried over puts back the marker that had moved" {
 }
 
 test "a list that names a removed marker isn't carried over" {
-  var track = Track.new(0, 100)
-  ids = [50, 30, 70].map(position => track.insert(position))
+  var (track, ids) = track_with(free, [50, 30, 70])
   moved = track.move_to(ids[0], 60).moved
   track.remove(ids[0])
 
@@ -113,8 +107,7 @@ test "whatever a track has been through, it's rebuilt, and its lists do what the
 
 test "new limits that made room are undone" {
   spacing = Limits { min: 10, max: 40 }
-  var track = Track.new(0, 100, spacing)
-  ids = [60, 100].map(position => track.insert(position))
+  var (track, ids) = track_with(spacing, [60, 100])
   gap = Gap.after(ids[0])
   outcome = track.set_limits_making_room(gap, Limits { min: 50 })
   expect positions(track) == [50, 100]
@@ -124,8 +117,7 @@ test "new limits that made room are undone" {
 
 test "an insert that made room is undone" {
   spacing = Limits { min: 10, max: 15 }
-  var track = Track.new(0, 100, spacing)
-  ids = [30, 45].map(position => track.insert(position))
+  var (track, ids) = track_with(spacing, [30, 45])
   split = note_split(track, 37)
   insertion = track.insert_making_room(37)
   expect positions(track) == [27, 37, 47]
@@ -135,8 +127,7 @@ test "an insert that made room is undone" {
 }
 
 test "an insert is undone even if it landed far from the position that was asked for" {
-  var track = Track.new(0, 100, Limits { min: 10 })
-  for position in [30, 45, 80] { _ = track.insert(position) }
+  var (track, _) = three_markers()
   split = note_split(track, 40)
   insertion = track.insert_making_room(40, before: Limits { min: 60 })
   expect insertion.position == 60 and insertion.stopped_by == :start
