@@ -16,9 +16,8 @@ pub type Step =
   | insert(Position, SmallLimits?, SmallLimits?)
   | insert_making_room(Position, SmallLimits?, SmallLimits?)
   | remove(u8, SmallLimits?)
-  | limit_before(u8, SmallLimits)
-  | limit_after(u8, SmallLimits)
-  | limit_making_room(u8, Side, SmallLimits)
+  | set_limits(u8, Side, SmallLimits)
+  | set_limits_making_room(u8, Side, SmallLimits)
   | lock(u8)
   | unlock(u8)
   | move_to(u8, Position)
@@ -30,6 +29,9 @@ pub type Step =
 
 pub type Side = before | after
 pub type Ending = drop | cancel
+
+// What a move or a gesture holds. A marker is named by where it is in `markers`.
+type Held = marker(Int) | boundary(Boundary)
 
 type Model {
   start: Int,
@@ -53,6 +55,15 @@ fn Model.width_of(self, layout: [Int], gap: Int) -> Int {
 }
 
 fn Model.layout(self) -> List<Int> { @markers.map(marker => marker.position) }
+
+// The name of the gap on one side of a marker, and where it is in `gaps`.
+fn Model.gap_beside(self, index: Int, side: Side) -> (Gap, Int) {
+  id = @markers[index].id
+  match side {
+    :before => (:before(id), index)
+    :after => (:after(id), index + 1)
+  }
+}
 
 // What's wrong with the model, if anything is.
 fn Model.fault(self) -> Refusal? {
@@ -184,13 +195,26 @@ fn Model.lack_of_room(self, gap: Int) -> Refusal? {
   if loose.layouts().is_empty() { :too_close(before, after) } else { :too_far_apart(before, after) }
 }
 
+// Takes another model's boundaries and layout.
+fn Model.follow(edit self, other: Model) -> List<Shift> {
+  @start = other.start
+  @end = other.end
+  @place(other.layout())
+}
+
 fn Model.settle_boundary(edit self, resized: Model, boundary: Boundary, target: Int) -> Outcome {
-  moved = @place(resized.layout())
-  @start = resized.start
-  @end = resized.end
+  moved = @follow(resized)
   position = @edge(boundary)
   stop = if boundary == :start { @stops_around(0).1 } else { @stops_around(@markers.size).0 }
   Outcome { position, moved, stopped_by: if position == target { none } else { stop } }
+}
+
+// Goes to where one move would take `origin`.
+fn Model.move_from(edit self, origin: Model, held: Held, target: Int) -> Outcome {
+  match held {
+    :marker(index) => @settle(origin.best_layout(index, target), index, target)
+    :boundary(boundary) => @settle_boundary(origin.resized(boundary, target), boundary, target)
+  }
 }
 
 // Each edit is made to a copy of the model. The track has to accept it if that's legal, and
@@ -258,8 +282,9 @@ fn Pair.remove(edit self, at: Int, joined: Limits?) {
   @agree(refusal, edited)
 }
 
-fn Pair.set_limits(edit self, gap: Gap, at: Int, limits: Limits) {
+fn Pair.set_limits(edit self, index: Int, side: Side, limits: Limits) {
   var refusal: Refusal? = none, edited = copy @model
+  (gap, at) = @model.gap_beside(index, side)
   @track.set_limits(gap, limits) catch reason { refusal = reason }
   edited.gaps[at] = limits
   @agree(refusal, edited)
@@ -268,7 +293,7 @@ fn Pair.set_limits(edit self, gap: Gap, at: Int, limits: Limits) {
 fn Pair.set_limits_making_room(edit self, index: Int, side: Side, limits: Limits) {
   var edited = copy @model, plain = copy @track
   Marker { id, position, .. } = @model.markers[index]
-  (gap, at) = if side == :before { (Gap.before(id), index) } else { (Gap.after(id), index + 1) }
+  (gap, at) = @model.gap_beside(index, side)
   edited.gaps[at] = limits
   if edited.lack_of_room(at) is some(refusal) {
     expect @track.set_limits_making_room(gap, limits) fails refusal
@@ -288,42 +313,32 @@ fn Pair.set_limits_making_room(edit self, index: Int, side: Side, limits: Limits
   expect @track.move_to(id, position) == Outcome { ..outcome, moved: [] }
 }
 
-fn Pair.move_boundary(edit self, boundary: Boundary, target: Int) {
-  expect @track.move_boundary(boundary, target)
-    == @model.settle_boundary(@model.resized(boundary, target), boundary, target)
+fn Pair.move(edit self, held: Held, target: Int) {
+  outcome = match held {
+    :marker(index) => @track.move_to(@model.markers[index].id, target)
+    :boundary(boundary) => @track.move_boundary(boundary, target)
+  }
+
+  expect outcome == @model.move_from(copy @model, held, target)
 }
 
 // Each step of a gesture should end as a single move from the gesture's beginning would.
-fn Pair.drag(edit self, index: Int, targets: [Position], ending: Ending) {
+fn Pair.drag(edit self, held: Held, targets: [Int], ending: Ending) {
   var origin = copy @model
-  @track.begin_drag(origin.markers[index].id)
-  for target in targets {
-    expect @track.drag_to(target) == @model.settle(origin.best_layout(index, target), index, target)
-    expect @track.markers() == @model.markers
+  match held {
+    :marker(index) => @track.begin_drag(origin.markers[index].id)
+    :boundary(boundary) => @track.begin_boundary_drag(boundary)
   }
 
-  match ending {
-    :drop => expect @track.end_drag() == origin.place(@model.layout())
-    :cancel => expect @track.cancel_drag() == @model.place(origin.layout())
-  }
-}
-
-fn Pair.drag_boundary(edit self, boundary: Boundary, targets: [Position], ending: Ending) {
-  var origin = copy @model
-  @track.begin_boundary_drag(boundary)
   for target in targets {
-    expect @track.drag_to(target)
-      == @model.settle_boundary(origin.resized(boundary, target), boundary, target)
+    expect @track.drag_to(target) == @model.move_from(origin, held, target)
     expect @track.markers() == @model.markers
     expect @track.start() == @model.start and @track.end() == @model.end
   }
 
   match ending {
     :drop => expect @track.end_drag() == origin.place(@model.layout())
-    :cancel => {
-      expect @track.cancel_drag() == @model.place(origin.layout())
-      @model = origin
-    }
+    :cancel => expect @track.cancel_drag() == @model.follow(origin)
   }
 }
 
@@ -399,13 +414,10 @@ fn Pair.apply(edit self, step: Step) {
     :remove(pick, joined) => if @pick(pick) is some((index, _)) {
       @remove(index, joined.map(small => small.limits()))
     }
-    :limit_before(pick, small) => if @pick(pick) is some((index, id)) {
-      @set_limits(:before(id), index, small.limits())
+    :set_limits(pick, side, small) => if @pick(pick) is some((index, _)) {
+      @set_limits(index, side, small.limits())
     }
-    :limit_after(pick, small) => if @pick(pick) is some((index, id)) {
-      @set_limits(:after(id), index + 1, small.limits())
-    }
-    :limit_making_room(pick, side, small) => if @pick(pick) is some((index, _)) {
+    :set_limits_making_room(pick, side, small) => if @pick(pick) is some((index, _)) {
       @set_limits_making_room(index, side, small.limits())
     }
     :lock(pick) => if @pick(pick) is some((index, id)) {
@@ -416,15 +428,12 @@ fn Pair.apply(edit self, step: Step) {
       @track.unlock(id)
       @model.markers[index].is_locked = false
     }
-    :move_to(pick, target) => if @pick(pick) is some((index, id)) {
-      expect @track.move_to(id, target)
-        == @model.settle(@model.best_layout(index, target), index, target)
-    }
-    :move_boundary(boundary, target) => @move_boundary(boundary, target)
+    :move_to(pick, target) => if @pick(pick) is some((index, _)) { @move(:marker(index), target) }
+    :move_boundary(boundary, target) => @move(:boundary(boundary), target)
     :drag(pick, targets, ending) => if @pick(pick) is some((index, _)) {
-      @drag(index, targets, ending)
+      @drag(:marker(index), targets, ending)
     }
-    :drag_boundary(boundary, targets, ending) => @drag_boundary(boundary, targets, ending)
+    :drag_boundary(boundary, targets, ending) => @drag(:boundary(boundary), targets, ending)
     :put_back(entries) => @put_back(entries.filter_map(((pick, from)) => {
       Shift { id: (try @pick(pick)).1, from, to: end }
     }))
@@ -460,7 +469,7 @@ fn each_short_pair() -> Pair {
   choices = [Limits {}, Limits { max: 2 }, Limits { min: 2 }, Limits { min: 1, max: 3 }]
   var pair = Pair.new(start, end, Limits {})
   for position in [-1, 1, 3] { pair.insert(position, each(choices), none) }
-  pair.set_limits(:after(pair.model.markers[2].id), 3, each(choices))
+  pair.set_limits(2, :after, each(choices))
   for pick in u8(0)..3 {
     if each(false, true) { pair.apply(:lock(pick)) }
   }
@@ -483,7 +492,7 @@ test "every move of a boundary agrees with the model, whatever the limits and lo
   for boundary in Boundary.all {
     for target in start - 5..=end + 5 {
       var trial = copy pair
-      trial.move_boundary(boundary, target)
+      trial.move(:boundary(boundary), target)
       trial.compare()
     }
   }
@@ -598,14 +607,7 @@ test "a removal anywhere on a long track agrees with the model" {
 
 test "new limits anywhere on a long track agree with the model" {
   var pair = long_pair()
-  at = each(0..20)
-  id = pair.model.markers[at].id
-  limits = each(long_limits)
-  if each(false, true) {
-    pair.set_limits(:before(id), at, limits)
-  } else {
-    pair.set_limits(:after(id), at + 1, limits)
-  }
+  pair.set_limits(each(0..20), each(Side.all), each(long_limits))
 }
 
 test "a lock or an unlock anywhere on a long track agrees with the model" {
