@@ -1,5 +1,45 @@
 import ./markers { free, positions, three_markers, track_with }
-import ./tests/model { Position, SmallLimits, Step, track_after }
+import ./model/pair { Pair }
+import ./model/steps { Position, SmallLimits, Step, apply, end, limits_of, start }
+
+const small_spacing = Limits { min: 1, max: 2 }
+
+// A test that calls this is run for every track of up to three markers, with each mix of locks and
+// of these gaps. The markers are inserted from the middle, so their ids aren't in order.
+fn each_small_track() -> Track {
+  kinds = [(0, free), (0, Limits { max: 0 }), (2, free), (2, Limits { min: 2, max: 2 })]
+  gaps = List.filled_by(each(1..=4), _ => each(kinds))
+  var track = Track.new(0, gaps.sum(gap => gap.0), small_spacing)
+  if gaps.size == 1 { track.remove(track.insert(0), joined: gaps[0].1) }
+  for i in [2, 1, 3] {
+    if i < gaps.size { _ = track.insert(gaps[..i].sum(gap => gap.0), free, free) }
+  }
+
+  for i, marker in track.markers() {
+    track.set_limits(:before(marker.id), gaps[i].1)
+    track.set_limits(:after(marker.id), gaps[i + 1].1)
+    if each(false, true) { track.lock(marker.id) }
+  }
+
+  track
+}
+
+// Returns a track that has been through some steps, and every shift that they reported. It may have
+// any number of markers up to five, or none.
+fn track_after(spacing: SmallLimits, first: [Position], steps: [Step]) -> (Track, List<Shift>) {
+  var pair = Pair.new(start, end, spacing.limits())
+  for position in first { apply(edit pair, :insert_making_room(position, none, none)) }
+  for step in steps { apply(edit pair, step) }
+  (pair.track, pair.model.reported)
+}
+
+// All that a user can read from a track, apart from its ids.
+fn without_ids(track: Track) -> (Int, Int, List<(Int, Bool)>, List<Limits>) {
+  markers = track.markers().map(marker => (marker.position, marker.is_locked))
+  (track.start(), track.end(), markers, track.all_limits())
+}
+
+// Saving and reopening
 
 test "a rebuilt track has the same positions, locks, limits and spacing" {
   spacing = Limits { min: 10, max: 40 }
@@ -45,28 +85,6 @@ test "a list that names a removed marker isn't carried over" {
   expect positions(rebuilt) == [30, 70]
 }
 
-const small_spacing = Limits { min: 1, max: 2 }
-
-// A test that calls this is run for every track of up to three markers, with each mix of locks and
-// of these gaps. The markers are inserted from the middle, so their ids aren't in order.
-fn each_small_track() -> Track {
-  kinds = [(0, free), (0, Limits { max: 0 }), (2, free), (2, Limits { min: 2, max: 2 })]
-  gaps = List.filled_by(each(1..=4), _ => each(kinds))
-  var track = Track.new(0, gaps.sum(gap => gap.0), small_spacing)
-  if gaps.size == 1 { track.remove(track.insert(0), joined: gaps[0].1) }
-  for i in [2, 1, 3] {
-    if i < gaps.size { _ = track.insert(gaps[..i].sum(gap => gap.0), free, free) }
-  }
-
-  for i, marker in track.markers() {
-    track.set_limits(:before(marker.id), gaps[i].1)
-    track.set_limits(:after(marker.id), gaps[i + 1].1)
-    if each(false, true) { track.lock(marker.id) }
-  }
-
-  track
-}
-
 test "every small track is rebuilt as it was, apart from its ids" {
   track = each_small_track()
   (rebuilt, new_ids) = rebuild(save(track, small_spacing))
@@ -75,12 +93,6 @@ test "every small track is rebuilt as it was, apart from its ids" {
   expect rebuilt.markers() == track.markers().map(marker => {
     Marker { ..marker, id: new_ids.get(marker.id) else panic("every marker has a new id") }
   })
-}
-
-// All that a user can read from a track, apart from its ids.
-fn without_ids(track: Track) -> (Int, Int, List<(Int, Bool)>, List<Limits>) {
-  markers = track.markers().map(marker => (marker.position, marker.is_locked))
-  (track.start(), track.end(), markers, track.all_limits())
 }
 
 test "whatever a track has been through, it's rebuilt, and its lists do what they would have" (
@@ -104,6 +116,8 @@ test "whatever a track has been through, it's rebuilt, and its lists do what the
     expect without_ids(reopened) == without_ids(saved)
   }
 }
+
+// Undoing an edit that made room
 
 test "new limits that made room are undone" {
   spacing = Limits { min: 10, max: 40 }
@@ -184,6 +198,6 @@ test "whatever a track has been through, making room on it is undone" (
 
   for position in track.start()..=track.end() {
     expect_insert_is_undone(track, position, none, none)
-    expect_insert_is_undone(track, position, before.map(small => small.limits()), after.limits())
+    expect_insert_is_undone(track, position, limits_of(before), after.limits())
   }
 }
