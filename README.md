@@ -46,7 +46,7 @@ demo/main.stet drags a pane divider, resizes the window, squeezes in another div
     [........A.....b...e...c...d] undo: moved b, e, c, d
     [........A...b...e...c...d..] redo: moved b, e, c, d
 
-For Python, build a wheel with `stet build --lib python -o dist/python`. hosts/python/test_markers.py shows the same calls there. A shift's `from` is spelled `from_`. Only `too_narrow`, `too_wide`, `locked`, `too_close` and `too_far_apart` can be named in an `except`, and the last two have their stops in `error.args`. For other refusals, catch `Refusal` and compare it, as in `error == Refusal.no_drag`.
+For Python, build a wheel with `stet build --lib python -o dist/python`. test/python/test_markers.py shows the same calls there. A shift's `from` is spelled `from_`. Only `too_narrow`, `too_wide`, `locked`, `too_close` and `too_far_apart` can be named in an `except`, and the last two have their stops in `error.args`. For other refusals, catch `Refusal` and compare it, as in `error == Refusal.no_drag`.
 
 ## Who frees a list
 Every list that a call returns is yours. It stays as it was whatever you then do to the track, even if you free the track. So you can read `markers()` once, and move each marker as you loop over it.
@@ -60,7 +60,7 @@ In C, C++ and Go, which use the C library, you have to free each list yourself, 
 | The list from `end_drag`, `cancel_drag` or `put_back` | `markers_drop_ShiftList` |
 | An `Outcome` or an `Insertion`, with its `moved` | `markers_drop_Outcome` or `markers_drop_Insertion` |
 
-If you call through a `markers_Heap`, a list belongs to the heap that it was read with, and is lost if that heap is. So pass no heap, or another one, when you read or free a list that has to outlast the track's. hosts/c/test_markers.c shows the calls.
+If you call through a `markers_Heap`, a list belongs to the heap that it was read with, and is lost if that heap is. So pass no heap, or another one, when you read or free a list that has to outlast the track's. test/c/test_markers.c shows the calls.
 
 ## Calls
 | Call | What it does |

@@ -5,7 +5,7 @@ set -e
 work=$(mktemp -d)
 trap 'rm -r "$work"' EXIT
 stet build --lib c markers.stet -o "$work"
-python3 hosts/c/check_results.py "$work/markers.json"
-cc -g -Wall -Wextra -Werror -iquote "$work" hosts/c/test_markers.c "$work/markers_rt.c" \
+python3 test/c/check_results.py "$work/markers.json"
+cc -g -Wall -Wextra -Werror -iquote "$work" test/c/test_markers.c "$work/markers_rt.c" \
   "$work/libmarkers.a" -pthread -o "$work/test"
 valgrind --quiet --error-exitcode=1 --leak-check=full --errors-for-leak-kinds=all "$work/test"

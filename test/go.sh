@@ -10,6 +10,6 @@ fi
 work=$(mktemp -d)
 trap 'rm -r "$work"' EXIT
 stet build --lib c markers.stet -o "$work/lib"
-cp hosts/go/main.go "$work"
+cp test/go/main.go "$work"
 cd "$work"
 GOCACHE="$work/cache" go run main.go

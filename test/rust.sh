@@ -11,5 +11,5 @@ work=$(mktemp -d)
 trap 'rm -r "$work"' EXIT
 stet build --lib rust markers.stet -o "$work"
 mkdir -p "$work/tests"
-cp hosts/rust/test_markers.rs "$work/tests"
+cp test/rust/test_markers.rs "$work/tests"
 cargo test --quiet --offline --manifest-path "$work/Cargo.toml" --test test_markers
