@@ -79,48 +79,85 @@ static void accept(markers_NothingOrRefusal answer) {
   assert(answer.kind == markers_NothingOrRefusal_ok);
 }
 
-// Changes a track that began with markers at 30 and 60, in a different way for each step. Returns
-// false once there are no more.
-static bool change(markers_Track *track, int64_t id, int step) {
+// Every kind of change, in an order that a track with markers at 30 and 60 accepts.
+typedef enum {
+  LOCK,
+  UNLOCK,
+  SET_LIMITS,
+  SET_LIMITS_MAKING_ROOM,
+  MOVE,
+  PUT_BACK,
+  MOVE_BOUNDARY,
+  BEGIN_DRAG,
+  DRAG_MARKER,
+  CANCEL_DRAG,
+  BEGIN_BOUNDARY_DRAG,
+  DRAG_BOUNDARY,
+  END_DRAG,
+  INSERT,
+  INSERT_MAKING_ROOM,
+  REMOVE,
+  STEP_COUNT,
+} Step;
+
+// Makes one change. `id` is the marker that began at 30.
+static void change(markers_Track *track, int64_t id, Step step) {
   markers_Gap gap = {.kind = markers_Gap_after, .after = id};
-  markers_Limits wide = {.min = 40};
+  markers_Limits narrow = {.min = 5}, wide = {.min = 40};
   markers_ShiftSlice moved = {&(markers_Shift){.id = id, .from = 20}, 1};
+  markers_Boundary start = markers_Boundary_start;
   switch (step) {
-    case 0: accept(markers_Track_lock(track, id)); break;
-    case 1: accept(markers_Track_unlock(track, id)); break;
-    case 2: accept(markers_Track_set_limits(track, &gap, &(markers_Limits){.min = 5})); break;
-    case 3: accept_outcome(markers_Track_set_limits_making_room(track, &gap, &wide)); break;
-    case 4: accept_outcome(markers_Track_move_to(track, id, 35)); break;
-    case 5: accept_shifts(markers_Track_put_back(track, moved)); break;
-    case 6: accept_outcome(markers_Track_move_boundary(track, markers_Boundary_start, 25)); break;
-    case 7: accept(markers_Track_begin_drag(track, id)); break;
-    case 8: accept_outcome(markers_Track_drag_to(track, 50)); break;
-    case 9: accept_shifts(markers_Track_cancel_drag(track)); break;
-    case 10: accept(markers_Track_begin_boundary_drag(track, markers_Boundary_start)); break;
-    case 11: accept_outcome(markers_Track_drag_to(track, 30)); break;
-    case 12: accept_shifts(markers_Track_end_drag(track)); break;
-    case 13: insert(track, 100); break;
-    case 14: {
+    case LOCK: accept(markers_Track_lock(track, id)); break;
+    case UNLOCK: accept(markers_Track_unlock(track, id)); break;
+    case SET_LIMITS: accept(markers_Track_set_limits(track, &gap, &narrow)); break;
+    case SET_LIMITS_MAKING_ROOM:
+      accept_outcome(markers_Track_set_limits_making_room(track, &gap, &wide));
+      break;
+    case MOVE: accept_outcome(markers_Track_move_to(track, id, 35)); break;
+    case PUT_BACK: accept_shifts(markers_Track_put_back(track, moved)); break;
+    case MOVE_BOUNDARY: accept_outcome(markers_Track_move_boundary(track, start, 25)); break;
+    case BEGIN_DRAG: accept(markers_Track_begin_drag(track, id)); break;
+    case DRAG_MARKER: accept_outcome(markers_Track_drag_to(track, 50)); break;
+    case CANCEL_DRAG: accept_shifts(markers_Track_cancel_drag(track)); break;
+    case BEGIN_BOUNDARY_DRAG: accept(markers_Track_begin_boundary_drag(track, start)); break;
+    case DRAG_BOUNDARY: accept_outcome(markers_Track_drag_to(track, 30)); break;
+    case END_DRAG: accept_shifts(markers_Track_end_drag(track)); break;
+    case INSERT: insert(track, 100); break;
+    case INSERT_MAKING_ROOM: {
       markers_InsertionOrRefusal added =
           markers_Track_insert_making_room(track, 95, by_default, by_default);
       assert(added.kind == markers_InsertionOrRefusal_ok);
       markers_drop_Insertion(&added.ok);
       break;
     }
-    case 15: accept(markers_Track_remove(track, id, by_default)); break;
-    case 16: markers_drop_Track(track); break;
-    default: return false;
+    case REMOVE: accept(markers_Track_remove(track, id, by_default)); break;
+    case STEP_COUNT: assert(false);
   }
-
-  return true;
 }
 
+static void expect_markers(markers_MarkerList markers, const markers_Marker *expected) {
+  for (size_t i = 0; i < markers.size; i++) {
+    assert(markers.data[i].id == expected[i].id);
+    assert(markers.data[i].position == expected[i].position);
+    assert(markers.data[i].is_locked == expected[i].is_locked);
+  }
+}
+
+static void expect_limits(markers_LimitsList limits, const markers_Limits *expected) {
+  for (size_t i = 0; i < limits.size; i++) {
+    assert(limits.data[i].min == expected[i].min);
+    assert(limits.data[i].max.is_some == expected[i].max.is_some);
+  }
+}
+
+// The lists are read before each step in turn, and after the last. They're checked after every
+// later step, and again once the track has been freed.
 static void test_lists_stay_as_they_were_whatever_is_done_to_the_track(void) {
-  for (int read_at = 0; read_at <= 16; read_at++) {
+  for (Step read_at = 0; read_at <= STEP_COUNT; read_at++) {
     markers_Track track = new_track(100, 10);
     int64_t id = insert(&track, 30);
     insert(&track, 60);
-    for (int step = 0; step < read_at; step++) change(&track, id, step);
+    for (Step step = 0; step < read_at; step++) change(&track, id, step);
 
     markers_MarkerList markers = markers_Track_markers(&track);
     markers_LimitsList limits = markers_Track_all_limits(&track);
@@ -129,19 +166,15 @@ static void test_lists_stay_as_they_were_whatever_is_done_to_the_track(void) {
     for (size_t i = 0; i < markers.size; i++) markers_then[i] = markers.data[i];
     for (size_t i = 0; i < limits.size; i++) limits_then[i] = limits.data[i];
 
-    for (int step = read_at; change(&track, id, step); step++) {
-      for (size_t i = 0; i < markers.size; i++) {
-        assert(markers.data[i].id == markers_then[i].id);
-        assert(markers.data[i].position == markers_then[i].position);
-        assert(markers.data[i].is_locked == markers_then[i].is_locked);
-      }
-
-      for (size_t i = 0; i < limits.size; i++) {
-        assert(limits.data[i].min == limits_then[i].min);
-        assert(limits.data[i].max.is_some == limits_then[i].max.is_some);
-      }
+    for (Step step = read_at; step < STEP_COUNT; step++) {
+      change(&track, id, step);
+      expect_markers(markers, markers_then);
+      expect_limits(limits, limits_then);
     }
 
+    markers_drop_Track(&track);
+    expect_markers(markers, markers_then);
+    expect_limits(limits, limits_then);
     markers_drop_MarkerList(&markers);
     markers_drop_LimitsList(&limits);
   }

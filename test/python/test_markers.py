@@ -1,13 +1,23 @@
+"""Calls the package from Python. test/python.sh builds it and runs this."""
+
 import random
 import time
 import unittest
 from concurrent.futures import ThreadPoolExecutor
+from contextlib import contextmanager
 
 from stet_markers import Boundary, Gap, InvalidArgument, Limits, Refusal, Stop, Track
 
 
 def positions(track):
     return [marker.position for marker in track.markers()]
+
+
+@contextmanager
+def packed_track(count):
+    """Gives a track whose markers are packed 10 apart into its first half, and their ids."""
+    with Track(0, count * 20, Limits(min=10)) as track:
+        yield track, [track.insert(at * 10) for at in range(count)]
 
 
 class TrackTest(unittest.TestCase):
@@ -95,9 +105,8 @@ class TrackTest(unittest.TestCase):
 
     def test_room_is_made_all_along_a_long_track(self):
         count = 200_000
-        end = count * 20
-        with Track(0, end, Limits(min=10)) as track:
-            ids = [track.insert(at * 10) for at in range(count)]
+        with packed_track(count) as (track, ids):
+            end = track.end()
             added = track.insert_making_room(5)
             self.assertEqual((added.position, added.stopped_by), (10, Stop.start))
             self.assertEqual([shift.id for shift in added.moved], ids[1:])
@@ -135,8 +144,7 @@ class TrackTest(unittest.TestCase):
 
     def test_a_long_move_is_undone_and_redone(self):
         count = 200_000
-        with Track(0, count * 20, Limits(min=10)) as track:
-            ids = [track.insert(at * 10) for at in range(count)]
+        with packed_track(count) as (track, ids):
             moved = track.move_to(ids[0], count).moved
             undone = track.put_back(random.Random(1).sample(moved, count))
             self.assertEqual(positions(track), list(range(0, count * 10, 10)))
@@ -144,8 +152,7 @@ class TrackTest(unittest.TestCase):
 
     def test_20_000_markers_are_put_back_in_under_a_second(self):
         count = 20_000
-        with Track(0, count * 20, Limits(min=10)) as track:
-            ids = [track.insert(at * 10) for at in range(count)]
+        with packed_track(count) as (track, ids):
             moved = track.move_to(ids[0], count).moved
             began = time.process_time()
             undone = track.put_back(moved)

@@ -1,3 +1,4 @@
+// Calls the package from Rust. test/rust.sh builds it and runs this.
 use stet_markers::{Gap, Limits, Marker, Track};
 
 fn at_least(min: i64) -> Limits {
