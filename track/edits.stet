@@ -266,8 +266,9 @@ fn Track.plan_split(self, position: Int, before: Limits?, after: Limits?) -> Spl
   }
 }
 
-// Adds the marker and splits its gap, whether or not the halves fit.
-fn SplitPlan.apply(self, edit points: List<Marker>, edit gaps: List<Limits>, id: MarkerId) {
+// Adds the marker and splits its gap, whether or not the halves fit. It's inline so that sharing it
+// costs an insert no extra call.
+inline fn SplitPlan.apply(self, edit points: List<Marker>, edit gaps: List<Limits>, id: MarkerId) {
   proved require 0 <= @at < gaps.size and points.size == gaps.size + 1
 
   points.insert(@at + 1, Marker { id, position: @position, is_locked: false })

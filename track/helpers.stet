@@ -63,8 +63,9 @@ fn check_gap(from: Int, to: Int, limits: Limits) fails Refusal {
   if width > limits.widest() { fail :too_wide(limits) }
 }
 
-// Replaces `points` with a solution's, and reports that as a move of the point at `index`.
-fn adopt(edit points: List<Marker>, take solution: chain.Solution, index: Int) -> Outcome {
+// Replaces `points` with a solution's, and reports that as a move of the point at `index`. It's
+// inline so that sharing it costs a move no extra call.
+inline fn adopt(edit points: List<Marker>, take solution: chain.Solution, index: Int) -> Outcome {
   proved require points.size == solution.points.size >= 2 and 0 <= index < points.size
   proved require if solution.blocker is some(blocker) { 0 <= blocker < points.size }
 
