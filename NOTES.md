@@ -29,13 +29,7 @@ None.
     afterward.
 
 ## Other rules
-- The space beside a boundary is a gap. It has no limits until the user sets some.
-- Markers may share a coordinate where the gap's minimum is 0.
-- A marker that's moved or dragged while it's locked isn't refused. It stays put, and is named as
-  the lock that stopped it.
 - Room can be made for a gap's limits even if the marker that names the gap is locked. The gap's far
   side still gives way, and that marker counts as the nearest lock on its own side.
 - If a lock and the other boundary stop a boundary at the same point, the lock is named.
-- If there are several reasons to refuse a request, a gesture comes first, then an unknown marker, a
-  position outside the track, a locked marker that would be put back, and last the limits.
 - Tens of thousands of markers are enough, so a call may look at every marker.

@@ -32,6 +32,7 @@ pub fn rebuild(saved: Saved) -> (Track, Map<MarkerId, MarkerId>) {
 
   var track = Track.new(saved.start, saved.end, saved.spacing), new_ids = Map<MarkerId, MarkerId>()
   if saved.markers.is_empty() {
+    // The only gap has no name, so it can only get its limits from a removal.
     stand_in = track.insert(saved.start)
     track.remove(stand_in, joined: saved.limits[0])
     return (track, new_ids)
