@@ -74,6 +74,8 @@ pub fn undo_limits(edit track: Track, gap: Gap, old_limits: Limits, moved: [Shif
   track.set_limits(gap, Limits {})
   prove if fits { track.can_undo_limits(gap, Limits {}, moved) }
   _ = track.put_back(moved)
+
+  // The markers are back, so the old limits fit with nothing more to move.
   prove if fits { track.can_undo_limits(gap, old_limits, []) }
   track.set_limits(gap, old_limits)
 }
