@@ -286,6 +286,9 @@ pub fn undo_an_insert_that_made_room(
   }
 
   recipes.undo_insert(edit edited, split, insertion)
+
+  // The markers are the hard part, and without this step the law needs a much longer search.
+  prove edited.markers() == track.markers()
   proof_only(edited.is_same_but_for_used_ids(track))
 }
 
