@@ -1,6 +1,5 @@
 // The fixtures that the tests share, and the tests of making and reading a track. The calls that
 // change one are tested beside their code, in track/.
-import arrays
 
 pub const free = Limits {}
 pub const apart = Limits { min: 10 }
@@ -8,8 +7,8 @@ const elastic = Limits { min: 10, max: 20 }
 
 // Returns a track from 0 to 100 with markers at these places, and their ids in the same order.
 pub fn track_with<n>(spacing: Limits, places: [Int; n]) -> (Track, [MarkerId; n]) fails Refusal {
-  var track = Track.new(0, 100, spacing)
-  ids = arrays.map(places, position => track.insert(position))
+  var track = Track.new(0, 100, spacing), ids = [boundary_id; n]
+  for i, position in places { ids[i] = track.insert(position) }
   (track, ids)
 }
 
